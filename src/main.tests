@@ -1,0 +1,16 @@
+// These tests run the real main on a simulated machine.
+import server/scenarios { run_command }
+
+fn with_program(scene: fn()) { scenarios.run(main, autostart: false, scene) }
+
+test "the game stops at quit, or when the input ends" with scenarios {
+  with_program(() => {
+    left = run_command("", input: "quit\nxyzzy\n")
+    expect left.exit_code == 0
+    expect left.stdout.ends_with("go to see about your bread.\n\n")
+
+    cut_off = run_command("", input: "")
+    expect cut_off.exit_code == 0
+    expect cut_off.stdout.starts_with("SPEAKING UNDER THE CROWN\n")
+  })
+}
