@@ -1,0 +1,29 @@
+// Values that several modules' tests share.
+import ./grammar { Request }
+import ./people { Person }
+import ./views { View }
+
+// Dowager > King = Queen > Marshal > Abbot = Scribe > Falconer > Jester > Baker. The King is close
+// to the Queen and the Jester, and the Abbot is close to the Marshal.
+pub fn sample_view() -> View {
+  var view = View.new()
+  ranks: List<(Person, Int)> = [
+    (:dowager, 600),
+    (:king, 500),
+    (:queen, 500),
+    (:marshal, 400),
+    (:abbot, 300),
+    (:scribe, 300),
+    (:falconer, 200),
+    (:jester, 100),
+  ]
+  for (person, rank) in ranks { view.set_rank(person, rank) }
+  view.set_closeness(:king, :queen, :close)
+  view.set_closeness(:king, :jester, :close)
+  view.set_closeness(:abbot, :marshal, :close)
+  view
+}
+
+pub fn feed(speaker: Person, listener: Person, object: Person) -> Request {
+  Request { speaker, listener, verb: :feed, object }
+}
