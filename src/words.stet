@@ -1,0 +1,123 @@
+// How sentences are spelled, and how a typed one is read.
+//
+// An ending is a vowel for rank, and then a tail for closeness. A sentence is "Abbot, vosh Jester
+// kol panoth", or "Abbot, vosh nash panath" if its object is the speaker.
+import ./grammar { Request, Sentence, Slot, Verb }
+import ./people { Person }
+import ./views { Closeness, Standing, Tie }
+
+pub const you_stem = "v"
+pub const me_stem = "n"
+pub const third_person_stem = "k"
+
+pub table vowel(standing: Standing) -> Str {
+  :above => "a"
+  :level => "e"
+  :below => "o"
+}
+
+pub table tail(slot: Slot, closeness: Closeness) -> Str {
+  :you or :object | :close   => "l"
+  :you or :object | :distant => "sh"
+  :verb           | :close   => "ri"
+  :verb           | :distant => "th"
+}
+
+pub fn spell_ending(slot: Slot, tie: Tie) -> Text {
+  "{vowel(tie.standing)}{tail(slot, tie.closeness)}"
+}
+
+pub fn stem(request: Request, slot: Slot) -> Str {
+  match slot {
+    :you => you_stem
+    :object => if request.object == request.speaker { me_stem } else { third_person_stem }
+    :verb => request.verb.stem
+  }
+}
+
+pub fn spell_word(sentence: Sentence, slot: Slot) -> Text {
+  "{stem(sentence.request, slot)}{spell_ending(slot, sentence.ending(slot))}"
+}
+
+pub fn spell(sentence: Sentence) -> Text {
+  request = sentence.request
+  name = if request.object == request.speaker { "" } else { "{request.object.title} " }
+  you = spell_word(sentence, :you)
+  object = spell_word(sentence, :object)
+  "{request.listener.title}, {you} {name}{object} {spell_word(sentence, :verb)}."
+}
+
+// The request in English, which has no way to show the endings.
+pub fn translate(request: Request) -> Text {
+  object = if request.object == request.speaker { "me" } else { "the {request.object.title}" }
+  "{request.verb.name} {object}"
+}
+
+// Why a typed line isn't a sentence at all. A sentence whose endings are untrue is a slip instead.
+pub type Misreading =
+  | wrong_shape
+  | unknown_person(Text)
+  | names_the_king
+  | names_the_listener_twice
+  | wrong_pronoun(word: Text, expected_stem: Text)
+  | unknown_verb(Text)
+  | no_ending(word: Text)
+  | unknown_ending(word: Text, ending: Text, slot: Slot)
+
+// Splits a line into lower-case words. Punctuation is ignored, and so is the hyphen that a linguist
+// might put before an ending.
+pub fn split(line: Str) -> List<Text> {
+  var plain = line.lower_ascii().replace("-", "")
+  for mark in [",", ".", "!", "?", "\"", "'"] { plain = plain.replace(mark, " ") }
+  plain.words().map(word => "{word}")
+}
+
+fn read_name(word: Str) -> Person {
+  person = Person.from_name(word) else fail Misreading.unknown_person(word)
+  if person == :king { fail Misreading.names_the_king }
+  person
+}
+
+fn read_ending(word: Str, word_stem: Str, slot: Slot) -> Tie {
+  ending = word.strip_prefix(word_stem) else fail Misreading.wrong_pronoun(word, word_stem)
+  if ending.is_empty() { fail Misreading.no_ending(word) }
+  for standing in Standing.all {
+    for closeness in Closeness.all {
+      tie = Tie { standing, closeness }
+      if spell_ending(slot, tie) == ending { return tie }
+    }
+  }
+
+  fail Misreading.unknown_ending(word, ending, slot)
+}
+
+// Reads the words of a sentence that the player typed.
+pub fn read_sentence(words: [Text]) -> Sentence {
+  claim if succeeds { result.request.speaker == :king }
+
+  has_name = words.size == 5
+  if not has_name and words.size != 4 { fail Misreading.wrong_shape }
+  listener = read_name(words[0])
+  you = read_ending(words[1], you_stem, :you)
+
+  // Someone who leaves out a name or its pronoun needs to see the shape, and not the stem for "me".
+  if not has_name
+      and (Person.from_name(words[2]) is not none or words[2].starts_with(third_person_stem)) {
+    fail Misreading.wrong_shape
+  }
+
+  object = if has_name { read_name(words[2]) } else { Person.king }
+  if object == listener { fail Misreading.names_the_listener_twice }
+  object_stem = if has_name { third_person_stem } else { me_stem }
+  object_ending = read_ending(words[words.size - 2], object_stem, :object)
+
+  verb_word = words[words.size - 1]
+  verb = Verb.all.first_where(known => verb_word.starts_with(known.stem))
+    else fail Misreading.unknown_verb(verb_word)
+  Sentence {
+    request: Request { speaker: :king, listener, verb, object },
+    you,
+    object: object_ending,
+    verb: read_ending(verb_word, verb.stem, :verb),
+  }
+}
