@@ -16,3 +16,13 @@ pub fn wrap(line: Str) -> List<Text> {
 expect wrap("") == [""]
 expect wrap("  a   b") == ["  a   b"]
 expect wrap("  " + "loaf ".repeat(16)) == ["  " + "loaf ".repeat(14) + "loaf", "  loaf"]
+
+pub fn capitalize(text: Str) -> Text {
+  first = text.first_bytes(1)
+  "{first.upper_ascii()}{text[first.size..]}"
+}
+
+expect capitalize("the Abbot") == "The Abbot"
+expect capitalize("") == ""
+
+pub fn lines_of(passage: Str) -> List<Text> { passage.lines().map(line => "{line}") }

@@ -4,10 +4,15 @@ import io
 import ./game { Game }
 import ./layout
 
-// Play a baker who wears the king's hat for a day, and has to talk like him.
-data Options {}
+// A random day has a short number, which is easy to pass on.
+const random_seeds = 100_000
 
-Options is cli.Cli
+// Play a baker who wears the king's hat for a day, and has to talk like him.
+data Options {
+  seed: u32?,  // play the day with this number, and not a random one
+}
+
+Options is cli.Cli { seed as "--seed N" }
 
 fn print_lines(lines: [Text]) {
   for line in lines {
@@ -18,10 +23,11 @@ fn print_lines(lines: [Text]) {
 }
 
 fn main() -> u8 {
-  _ = cli.read<Options>("crown") catch e { return cli.report(e) }
-  var game = Game.new(), input = io.stdin()
+  options = cli.read<Options>("crown") catch e { return cli.report(e) }
+  seed = options.seed else u32(Random.below(random_seeds))
+  var game = Game.new(seed), input = io.stdin()
   print_lines(game.opening())
-  while not game.is_over {
+  while not game.is_over() {
     line = input.read_line() else break
     print_lines(game.respond(line.utf8_lossy()))
   }

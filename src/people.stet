@@ -25,3 +25,14 @@ pub fn Person.mention(self) -> Text {
 expect Person.all.size == head_count
 expect Person.king.mention() == "you"
 expect Person.abbot.mention() == "the Abbot"
+
+// Joins names as a sentence would, as in "the Abbot, the Jester and the Scribe".
+pub fn mention_all(people: [Person]) -> Text {
+  last = people.last() else return "nobody"
+  if people.size == 1 { return last.mention() }
+  "{people[..people.size - 1].map(person => person.mention()).join(", ")} and {last.mention()}"
+}
+
+expect mention_all([]) == "nobody"
+expect mention_all([:abbot]) == "the Abbot"
+expect mention_all([:abbot, :jester, :scribe]) == "the Abbot, the Jester and the Scribe"

@@ -1,4 +1,5 @@
 // The passages that are the same every day.
+import ./court { Room }
 
 pub const introduction = """
   SPEAKING UNDER THE CROWN
@@ -12,3 +13,20 @@ pub const introduction = """
   """
 
 pub const farewell = "You hang the crown on a doorknob, and go to see about your bread."
+
+pub const help = """
+  These each take a quarter of an hour:
+    go garden        walk to the hall, the garden, the library or a courtier
+  These take no time:
+    look             see who is where
+    quit             give up the crown
+  """
+
+pub const barred_door = "The bakehouse is barred from inside. Smoke curls under the door."
+
+pub table arrival(room: Room) -> Text {
+  :hall      => "You sweep into the hall, trailing only a little flour."
+  :garden    => "You stroll into the garden, and try not to look at the rosemary."
+  :library   => "You enter the library, where nothing has risen in years."
+  :bakehouse => barred_door
+}

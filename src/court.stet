@@ -1,0 +1,87 @@
+// The palace: the true order of the court, where everyone is, and what each of them believes.
+import random { Rng }
+import ./grammar { Request, Sentence, inflect, is_grammatical }
+import ./minds { Mind }
+import ./people { Person, head_count, officers }
+import ./views { View }
+
+pub type Room = hall | garden | library | bakehouse
+
+// The real king has barred the bakehouse door, so nobody else goes in, and he doesn't come out.
+pub const open_rooms: List<Room> = [:hall, :garden, :library]
+
+// Ranks start this far apart, so that someone can be placed just above or below someone else many
+// times without reaching the next rank.
+const rung = 1000
+
+// Two of the five officers are level.
+const officer_rungs: List<Int> = [1, 2, 2, 3, 4]
+
+pub type Court {
+  pub readonly truth: View,
+  // The two who swapped hats have minds here too, which keep the truth all day.
+  minds: [Mind; head_count],
+  rooms: [Room; head_count],
+}
+
+// Everyone starts the day believing the truth.
+pub fn Court.new(truth: View, rooms: [Room; head_count]) -> Court {
+  Court { truth, minds: [Mind.new(truth); head_count], rooms }
+}
+
+// The royal family and the Baker stand the same every day, which gives the player a foothold.
+fn deal_truth(edit rng: Rng) -> View {
+  var truth = View.new()
+  truth.set_rank(:dowager, 6 * rung)
+  truth.set_rank(:king, 5 * rung)
+  truth.set_rank(:queen, 5 * rung)
+  truth.set_closeness(:king, :queen, :close)
+
+  var rungs = copy officer_rungs
+  rng.shuffle(edit rungs)
+  for at, officer in officers {
+    truth.set_rank(officer, rungs[at] * rung)
+    for other in officers[..at] + [Person.dowager, :queen] {
+      if rng.chance(0.4) { truth.set_closeness(officer, other, :close) }
+    }
+  }
+
+  for favorite in rng.sample(officers, 2) { truth.set_closeness(:king, favorite, :close) }
+
+  truth
+}
+
+// The royal family starts in the hall, and the officers are split between the other two rooms.
+pub fn Court.deal(edit rng: Rng) -> Court {
+  var rooms = [Room.hall; head_count]
+  rooms[Int(Person.baker)] = :bakehouse
+  for at, officer in rng.sample(officers, officers.size) {
+    rooms[Int(officer)] = if at % 2 == 0 { :garden } else { :library }
+  }
+
+  Court.new(deal_truth(edit rng), rooms)
+}
+
+pub fn Court.mind(self, person: Person) -> Mind { @minds[Int(person)] }
+
+pub fn Court.room_of(self, person: Person) -> Room { @rooms[Int(person)] }
+
+pub fn Court.is_in_earshot(self, person: Person) -> Bool {
+  person != :king and @room_of(person) == @room_of(:king)
+}
+
+// Returns the courtiers who are in the room with the player.
+pub fn Court.company(self) -> List<Person> { Person.all.filter(person => @is_in_earshot(person)) }
+
+pub fn Court.move(edit self, person: Person, room: Room) {
+  require person != :baker and room != :bakehouse
+
+  @rooms[Int(person)] = room
+}
+
+// Returns the request as its speaker says it.
+pub fn Court.voice(self, request: Request) -> Sentence {
+  claim result.request == request and is_grammatical(@mind(request.speaker).view, result)
+
+  inflect(@mind(request.speaker).view, request)
+}

@@ -1,0 +1,22 @@
+import random
+
+test "what the tutor says of the royal family and the Baker is true every day" (seed: u32) {
+  var rng = random.new(seed)
+  truth = Court.deal(edit rng).truth
+  expect truth.tie(:dowager, :king).standing == :above
+  expect truth.tie(:queen, :king).standing == :level
+  expect truth.are_close(:king, :queen)
+  expect not truth.are_close(:dowager, :king) and not truth.are_close(:dowager, :queen)
+  expect Person.all.all(person => not truth.are_close(person, :baker))
+  for officer in officers {
+    expect truth.tie(officer, :king).standing == :below
+    expect truth.tie(officer, :baker).standing == :above
+  }
+}
+
+test "the day starts with the family in the hall, and nobody mistaken" (seed: u32) {
+  var rng = random.new(seed)
+  court = Court.deal(edit rng)
+  expect court.company() == [:dowager, :queen]
+  expect Person.all.all(person => court.mind(person).view == court.truth)
+}
