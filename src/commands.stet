@@ -3,9 +3,21 @@ import ./court { Room }
 import ./people { Person }
 import ./words
 
-pub type Command = look | go(Room) | visit(Person) | help | quit
+pub type Command =
+  | look
+  | go(Room)
+  | visit(Person)
+  | listen
+  | notes(List<Person>)
+  | errands
+  | help
+  | quit
 
-pub type Confusion = unknown_command | unknown_place
+pub type Confusion = unknown_command | unknown_place | unknown_person(Text)
+
+fn read_person(name: Str) -> Person {
+  Person.from_name(name) else fail Confusion.unknown_person(name)
+}
 
 fn read_destination(operands: [Text]) -> Command {
   [name] = operands else fail Confusion.unknown_place
@@ -20,6 +32,9 @@ pub fn read_command(line: Str) -> Command {
   match first {
     "look" => :look
     "go" => read_destination(operands)
+    "listen" => :listen
+    "notes" => :notes(operands.map(name => read_person(name)))
+    "errands" => :errands
     "help" => :help
     "quit" => :quit
     else => fail Confusion.unknown_command
@@ -29,6 +44,7 @@ pub fn read_command(line: Str) -> Command {
 test read_command {
   ""                 => :look
   "Go to the garden" => :go(:garden)
+  "notes king abbot" => :notes([:king, :abbot])
   "go abbot"         => :visit(:abbot)
 }
 

@@ -1,29 +1,44 @@
 // One day at court. Each line that the player types gets some lines in reply.
-import random
+import random { Rng }
+import ./chatter
 import ./commands { Command, read_command }
 import ./court { Court, Room, open_rooms }
 import ./day
+import ./errands { Errand, deal_errands }
 import ./layout { lines_of }
+import ./notebook { Note }
 import ./people { Person, mention_all }
 import ./story
 
-pub type Game { seed: u32, court: Court, turn: Int = 0, has_quit: Bool = false }
+pub type Game {
+  seed: u32,
+  court: Court,
+  errands: List<Errand>,
+  notes: List<Note>,
+  turn: Int = 0,
+  has_quit: Bool = false,
+}
 
 // The same seed and the same lines always give the same day.
 pub fn Game.new(seed: u32) -> Game {
   var rng = random.new(seed)
-  Game { seed, court: Court.deal(edit rng) }
+  court = Court.deal(edit rng)
+  notes = chatter.breakfast_talk.map(request => chatter.overhear(court, request))
+  Game { seed, court, errands: deal_errands(edit rng), notes }
 }
 
 pub fn Game.is_over(self) -> Bool { @has_quit or @turn >= day.sundown }
 
-pub fn Game.opening(self) -> List<Text> { lines_of(story.introduction) + ["", @status()] }
+pub fn Game.opening(self) -> List<Text> {
+  lines_of(story.introduction) + [""] + @reread([]) + [""] + @list_errands() + ["", @status()]
+}
 
 pub fn Game.respond(edit self, line: Str) -> List<Text> {
   command = read_command(line) catch confusion {
     return match confusion {
       :unknown_command => ["The tutor doesn't follow. Try 'help'."]
       :unknown_place => ["You can go to the hall, the garden, the library or a courtier."]
+      :unknown_person(_) => ["Nobody at court goes by that name. Try 'look'."]
     }
   }
 
@@ -36,6 +51,9 @@ fn Game.carry_out(edit self, command: Command) -> List<Text> {
     :look => @look()
     :go(room) => @go(room)
     :visit(person) => @go(@court.room_of(person))
+    :listen => @listen()
+    :notes(people) => @reread(people)
+    :errands => @list_errands()
     :help => lines_of(story.help)
     :quit => {
       @has_quit = true
@@ -60,4 +78,54 @@ fn Game.go(edit self, room: Room) -> List<Text> {
   @court.move(:king, room)
   @turn += 1
   [story.arrival(room)]
+}
+
+// Each use of chance has its own numbers each turn, so that one can't disturb another.
+type Chance = talk | wandering
+
+fn Game.dice(self, chance: Chance) -> Rng {
+  random.stream(@seed, @turn * Chance.all.size + Int(chance))
+}
+
+fn Game.listen(edit self) -> List<Text> {
+  var rng = @dice(:talk)
+  heard = chatter.conversation(@court, @errands, @notes, edit rng)
+  if heard.is_empty() { return ["There's nobody here to overhear."] }
+  @notes.extend(heard)
+  heard.flat_map(note => note.lines()) + @pass_time(staying: [])
+}
+
+// Ends a turn that the player spent in one room. Meanwhile, a courtier may wander.
+fn Game.pass_time(edit self, staying: [Person]) -> List<Text> {
+  var rng = @dice(:wandering)
+  @turn += 1
+  person = Person.all[rng.below(Person.all.size)]
+  room = open_rooms[rng.below(open_rooms.size)]
+  if person is :king | :baker or staying.has(person) { return [] }
+  @move_courtier(person, room)
+}
+
+// Returns what the player sees of the move.
+fn Game.move_courtier(edit self, person: Person, room: Room) -> List<Text> {
+  was_here = @court.is_in_earshot(person)
+  @court.move(person, room)
+  match (was_here, @court.is_in_earshot(person)) {
+    (true, false) => ["The {person.title} leaves for the {room}."]
+    (false, true) => ["The {person.title} comes in."]
+    (true, true) | (false, false) => []
+  }
+}
+
+fn Game.reread(self, people: [Person]) -> List<Text> {
+  found = @notes.filter(note => people.all(person => note.involves(person)))
+  if found.is_empty() {
+    return ["You've overheard nothing that involves {mention_all(people)}."]
+  }
+
+  found.flat_map(note => note.lines())
+}
+
+fn Game.list_errands(self) -> List<Text> {
+  ["The king's list, to finish by {day.clock(day.sundown)}:"]
+    + @errands.map(errand => errand.describe())
 }

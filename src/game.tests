@@ -18,3 +18,31 @@ test "the day ends at sundown" {
 
   expect game.is_over()
 }
+
+test "listening fills the notebook, which can be searched by person" {
+  var game = Game.new(1)
+  expect game.reply("notes baker").lines()[0]
+    == `  Queen:    "Dowager, vash Baker kosh duloth."     (pay the Baker)`
+  expect game.reply("notes baker abbot").starts_with("You've overheard nothing")
+
+  heard = game.respond("listen")[..3].join("\n")
+  expect game.reply("notes").contains(heard)
+  expect game.notes.size == chatter.breakfast_talk.size + 3
+  expect game.turn == 1
+}
+
+test "only those in the room are overheard, and an empty room costs no time" (seed: u32) {
+  var game = Game.new(seed)
+  _ = game.respond("go garden")
+  company = game.court.company()
+  _ = game.respond("listen")
+  for note in game.notes[chatter.breakfast_talk.size..] {
+    request = note.sentence.request
+    expect company.has(request.speaker)
+    expect company.has(request.listener) or request.listener == :king
+  }
+
+  for person in game.court.company() { game.court.move(person, :hall) }
+  expect game.reply("listen").starts_with("There's nobody here")
+  expect game.turn == 2
+}

@@ -9,7 +9,11 @@ pub const introduction = """
   to ruin your dough.
 
   "They won't look, but they will listen," whispers the tutor. "In the court
-  tongue, every ending says who outranks whom, and who is close to whom."
+  tongue, every ending says who outranks whom, and who is close to whom.
+  The Dowager outranks you, and is close to neither you nor the Queen. The
+  Queen is your equal and your dearest friend. The five officers are below you
+  both, and the Baker is below everyone, and friendless. For the rest, use your
+  ears. Start now, for here is breakfast."
   """
 
 pub const farewell = "You hang the crown on a doorknob, and go to see about your bread."
@@ -17,7 +21,11 @@ pub const farewell = "You hang the crown on a doorknob, and go to see about your
 pub const help = """
   These each take a quarter of an hour:
     go garden        walk to the hall, the garden, the library or a courtier
+    listen           overhear the courtiers in this room
   These take no time:
+    errands          see the king's list
+    notes            reread what you've overheard
+    notes Abbot King reread just the lines that involve both of these
     look             see who is where
     quit             give up the crown
   """

@@ -1,0 +1,79 @@
+// Chooses what the courtiers talk about. How they say it is up to `Court.voice`.
+import random { Rng }
+import ./court { Court }
+import ./errands { Errand }
+import ./grammar { Request, Slot, Verb }
+import ./notebook { Note }
+import ./people { Person }
+
+// Courtiers don't fetch or dismiss each other, since nobody would move.
+const small_talk: List<Verb> = [:feed, :pay, :advise, :serenade, :praise]
+
+// The day opens with these, among people whose ranks the player has been told.
+pub const breakfast_talk: List<Request> = [
+  Request { speaker: :queen, listener: :king, verb: :feed, object: :dowager },
+  Request { speaker: :dowager, listener: :queen, verb: :advise, object: :king },
+  Request { speaker: :queen, listener: :dowager, verb: :pay, object: :baker },
+  Request { speaker: :queen, listener: :king, verb: :serenade, object: :queen },
+  Request { speaker: :dowager, listener: :king, verb: :praise, object: :dowager },
+]
+
+// Returns a request for each speaker, listener and object that the player could now overhear.
+fn possible_talk(court: Court, edit rng: Rng) -> List<Request> {
+  var requests = List<Request>()
+  company = court.company()
+  listeners = company + [Person.king]
+  for speaker in company {
+    for listener in listeners {
+      for object in Person.all {
+        if listener == speaker or object == listener { continue }
+        verb = small_talk[rng.below(small_talk.size)]
+        requests.push(Request { speaker, listener, verb, object })
+      }
+    }
+  }
+
+  requests
+}
+
+// Picks one at random, and prefers talk among the courtiers to a petition to the King.
+fn pick(requests: [Request], edit rng: Rng) -> Request? {
+  rng.choice(requests.filter(request => request.listener != :king)) else rng.choice(requests)
+}
+
+pub fn overhear(court: Court, request: Request) -> Note { Note(court.truth, court.voice(request)) }
+
+// Returns the pairs of people that the unfinished errands depend on, and that no note reveals.
+fn open_questions(errands: [Errand], notes: [Note]) -> List<(Person, Person)> {
+  errands
+    .filter(errand => not errand.is_done)
+    .flat_map(errand => Slot.all.map(slot => errand.request.pair(slot)))
+    .filter(((a, b)) => not notes.any(note => note.reveals(a, b)))
+}
+
+const lines_per_turn = 3
+
+// Returns a quarter of an hour's talk, or nothing if the player is alone. The first line shows off
+// a mistaken belief, and the others help with the errands, as far as those present can.
+pub fn conversation(court: Court, errands: [Errand], notes: [Note], edit rng: Rng) -> List<Note> {
+  var heard = List<Note>(), unsaid = possible_talk(court, edit rng)
+  var questions = open_questions(errands, notes)
+  for line in 0..lines_per_turn {
+    telling = unsaid.filter(request => {
+      note = overhear(court, request)
+      if line == 0 {
+        not note.untrue.is_empty()
+      } else {
+        questions.any(((a, b)) => note.reveals(a, b))
+      }
+    })
+
+    request = pick(if telling.is_empty() { unsaid } else { telling }, edit rng) else break
+    note = overhear(court, request)
+    questions.retain(((a, b)) => not note.reveals(a, b))
+    heard.push(note)
+    unsaid.retain(other => other != request)
+  }
+
+  heard
+}
