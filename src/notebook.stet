@@ -1,6 +1,7 @@
 // The tutor's record of all that the player has overheard.
-import ./grammar { Sentence, Slot, expected_ending }
+import ./grammar { Sentence, Slot }
 import ./people { Person }
+import ./slips { words_at_fault }
 import ./views { View }
 import ./words
 
@@ -8,11 +9,7 @@ import ./words
 pub data Note { sentence: Sentence, untrue: List<Slot> }
 
 pub fn Note.new(truth: View, sentence: Sentence) -> Note {
-  untrue = Slot.all.filter(slot => {
-    sentence.ending(slot) != expected_ending(truth, sentence.request, slot)
-  })
-
-  Note { sentence, untrue }
+  Note { sentence, untrue: words_at_fault(truth, sentence) }
 }
 
 pub fn Note.involves(self, person: Person) -> Bool {

@@ -1,7 +1,8 @@
 // Values that several modules' tests share.
-import ./grammar { Request }
+import ./grammar { Request, Sentence }
 import ./people { Person }
 import ./views { View }
+import ./words
 
 // Dowager > King = Queen > Marshal > Abbot = Scribe > Falconer > Jester > Baker. The King is close
 // to the Queen and the Jester, and the Abbot is close to the Marshal.
@@ -27,3 +28,5 @@ pub fn sample_view() -> View {
 pub fn feed(speaker: Person, listener: Person, object: Person) -> Request {
   Request { speaker, listener, verb: :feed, object }
 }
+
+pub fn sentence_of(line: Str) -> Sentence { words.read_sentence(words.split(line)) }

@@ -8,6 +8,10 @@ pub type Closeness = close | distant
 // Where one person stands in relation to another. Each word ending declares one of these.
 pub data Tie { standing: Standing, closeness: Closeness }
 
+pub fn Tie.all() -> List<Tie> {
+  Standing.all.flat_map(standing => Closeness.all.map(closeness => Tie { standing, closeness }))
+}
+
 pub table opposite(standing: Standing) -> Standing {
   :above => :below
   :level => :level

@@ -81,14 +81,8 @@ fn read_name(word: Str) -> Person {
 fn read_ending(word: Str, word_stem: Str, slot: Slot) -> Tie {
   ending = word.strip_prefix(word_stem) else fail Misreading.wrong_pronoun(word, word_stem)
   if ending.is_empty() { fail Misreading.no_ending(word) }
-  for standing in Standing.all {
-    for closeness in Closeness.all {
-      tie = Tie { standing, closeness }
-      if spell_ending(slot, tie) == ending { return tie }
-    }
-  }
-
-  fail Misreading.unknown_ending(word, ending, slot)
+  Tie.all().first_where(tie => spell_ending(slot, tie) == ending)
+    else fail Misreading.unknown_ending(word, ending, slot)
 }
 
 // Reads the words of a sentence that the player typed.

@@ -1,0 +1,59 @@
+// What the tutor whispers.
+import ./grammar { Sentence, Slot, Verb, inflect }
+import ./slips { Implication, falsehoods, words_at_fault }
+import ./views { Standing, Tie, View }
+import ./words { Misreading }
+
+fn describe(implication: Implication) -> Text {
+  person = implication.person.mention()
+  other = implication.other.mention()
+  match implication.relation {
+    :rank(:above) => "{person} ranks above {other}"
+    :rank(:level) => "{person} ranks level with {other}"
+    :rank(:below) => "{person} ranks below {other}"
+    :bond(:close) => "{person} is close to {other}"
+    :bond(:distant) => "{person} is no friend to {other}"
+  }
+}
+
+// Returns a line for each ending at fault, which names it and says what it implied.
+pub fn name_faults(truth: View, sentence: Sentence) -> List<Text> {
+  words_at_fault(truth, sentence).map(slot => {
+    ending = words.spell_ending(slot, sentence.ending(slot))
+    implied = falsehoods(truth, sentence, slot).map(each => describe(each)).join(", and that ")
+    "The -{ending} of '{words.spell_word(sentence, slot)}' implied that {implied}."
+  })
+}
+
+// Goes over a faulty sentence in full, and gives the right one.
+pub fn review(truth: View, sentence: Sentence) -> List<Text> {
+  right = inflect(truth, sentence.request)
+  ["You said \"{words.spell(sentence)}\""]
+    + name_faults(truth, sentence).map(fault => "  {fault}")
+    + ["  The king would say \"{words.spell(right)}\""]
+}
+
+fn list_endings(slot: Slot) -> Text {
+  Tie.all().map(tie => "-{words.spell_ending(slot, tie)}").sorted().join(", ")
+}
+
+const shapes = "'Abbot, v... Jester k... pan...' or 'Abbot, v... n... pan...'"
+
+// Says why a line can't be spoken.
+pub fn explain(misreading: Misreading) -> Text {
+  match misreading {
+    :wrong_shape => "A request goes {shapes}, with an ending for each row of dots."
+    :unknown_person(word) => "Nobody at court is called '{word}'."
+    :names_the_king => "Today you are the King. Leave out the name, and say n... for 'me'."
+    :names_the_listener_twice => "Courtiers do things for others, and never for themselves."
+    :wrong_pronoun(word, stem) => "Where you have '{word}', the pronoun should begin with {stem}."
+    :unknown_verb(word) => {
+      "'{word}' is no verb. They are {Verb.all.map(verb => "{verb.stem}-").join(", ")}."
+    }
+    :no_ending(word) => "'{word}' needs an ending."
+    :unknown_ending(word, ending, slot) => {
+      kind = if slot == :verb { "verb" } else { "pronoun" }
+      "The -{ending} of '{word}' means nothing. A {kind} ends in one of {list_endings(slot)}."
+    }
+  }
+}
