@@ -1,7 +1,7 @@
 // The palace: the true order of the court, where everyone is, and what each of them believes.
 import random { Rng }
 import ./grammar { Request, Sentence, inflect, is_grammatical }
-import ./minds { Mind }
+import ./minds { Impression, Mind }
 import ./people { Person, head_count, officers }
 import ./views { View }
 
@@ -84,4 +84,23 @@ pub fn Court.voice(self, request: Request) -> Sentence {
   claim result.request == request and is_grammatical(@mind(request.speaker).view, result)
 
   inflect(@mind(request.speaker).view, request)
+}
+
+pub data Hearing { hearer: Person, impression: Impression }
+
+// The King says the sentence aloud. Returns what each courtier in the room made of it.
+pub fn Court.proclaim(edit self, sentence: Sentence, turn: Int) -> List<Hearing> {
+  claim every person: Person {
+    (old self).is_in_earshot(person) or @mind(person) == (old self).mind(person)
+  }
+
+  claim @truth == old @truth and @rooms == old @rooms
+
+  var hearings = List<Hearing>()
+  for hearer in @company() {
+    impression = @minds[Int(hearer)].hear(hearer, @truth, sentence, turn)
+    hearings.push(Hearing { hearer, impression })
+  }
+
+  hearings
 }

@@ -1,4 +1,6 @@
 import random
+import ./samples { feed, sample_view, sentence_of }
+import ./words
 
 test "what the tutor says of the royal family and the Baker is true every day" (seed: u32) {
   var rng = random.new(seed)
@@ -19,4 +21,15 @@ test "the day starts with the family in the hall, and nobody mistaken" (seed: u3
   court = Court.deal(edit rng)
   expect court.company() == [:dowager, :queen]
   expect Person.all.all(person => court.mind(person).view == court.truth)
+}
+
+test "two courtiers speak differently if only one heard the slip" {
+  var rooms = [Room.hall; head_count]
+  rooms[Int(Person.baker)] = :bakehouse
+  rooms[Int(Person.scribe)] = :garden
+  var court = Court.new(sample_view(), rooms)
+  hearings = court.proclaim(sentence_of("Queen, vel Abbot kesh panoth"), turn: 0)
+  expect not hearings.any(hearing => hearing.hearer == :scribe)
+  expect words.spell(court.voice(feed(:abbot, :scribe, :abbot))) == "Scribe, vosh nash panath."
+  expect words.spell(court.voice(feed(:scribe, :abbot, :scribe))) == "Abbot, vesh nesh paneth."
 }

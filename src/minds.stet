@@ -1,6 +1,143 @@
-// What one courtier believes.
-import ./views { View }
+// What one courtier believes, and how the King's words change it.
+import ./grammar { Sentence, Slot, expected_ending, is_grammatical }
+import ./people { Person }
+import ./slips { Implication, falsehoods, words_at_fault }
+import ./views { Standing, View }
 
-pub type Mind { pub readonly view: View }
+// A courtier who has found a clue in this many requests is sure of the swap.
+pub const certainty = 3
+
+// An insulted courtier refuses requests for this many turns.
+pub const sulk_turns = 6
+
+pub type Mind {
+  pub readonly view: View,
+  pub readonly doubts: Int = 0,
+  pub readonly sulks_until: Int = 0,
+}
 
 pub fn Mind.new(view: View) -> Mind { Mind { view } }
+
+pub fn Mind.is_sulking(self, turn: Int) -> Bool { turn < @sulks_until }
+
+pub fn Mind.is_sure(self) -> Bool { @doubts >= certainty }
+
+pub type Reading = insult | promotion | clue
+
+// How a courtier took the ending of one word.
+pub data Reaction { slot: Slot, reading: Reading, implication: Implication }
+
+// A king can raise or lower anyone, and favor or snub them. But he would never put anyone above
+// himself, or forget who else is friends with whom.
+fn Mind.reading_of(self, implication: Implication) -> Reading {
+  is_about_king = implication.other == :king
+  match implication.relation {
+    :rank(:above) => if is_about_king { :clue } else { :promotion }
+    :rank(:below) => :insult
+    :rank(:level) => {
+      believed = @view.tie(implication.person, implication.other).standing
+      if believed == :below { :promotion } else { :insult }
+    }
+    :bond(:close) => if is_about_king { :promotion } else { :clue }
+    :bond(:distant) => if is_about_king { :insult } else { :clue }
+  }
+}
+
+// A slip passes unnoticed if the courtier already believes it. If it's wrong about both rank and
+// closeness, rank is what they notice.
+fn Mind.notice(self, truth: View, sentence: Sentence, slot: Slot) -> Reaction? {
+  spec said = sentence.ending(slot)
+  claim if said == expected_ending(truth, sentence.request, slot) { result is none }
+  claim if said == expected_ending(@view, sentence.request, slot) { result is none }
+  claim if @view == truth and said != expected_ending(truth, sentence.request, slot) {
+    result is not none
+  }
+
+  untrue = falsehoods(truth, sentence, slot)
+  implication = try untrue.first_where(each => not each.holds_in(@view))
+  Reaction { slot, reading: @reading_of(implication), implication }
+}
+
+fn Mind.believe(edit self, implication: Implication) {
+  claim implication.holds_in(@view)
+
+  Implication { person, relation, other } = implication
+  match relation {
+    :rank(standing) => @view.place(person, standing, other)
+    :bond(closeness) => @view.set_closeness(person, other, closeness)
+  }
+}
+
+// A courtier who suspects the swap hedges, and speaks of the Baker first as an equal and then as a
+// better. One who is sure of it speaks of each man as he really is.
+fn Mind.grow_suspicious(edit self, owner: Person, truth: View) {
+  @doubts += 1
+  if @is_sure() {
+    @view.copy_place(:baker, from: truth, of: :king)
+    @view.copy_place(:king, from: truth, of: :baker)
+    return
+  }
+
+  hedge: Standing = if @doubts == 1 { :level } else { :above }
+  if @view.tie(:baker, owner).standing != :above { @view.place(:baker, hedge, owner) }
+}
+
+// Puts the three people of a faultless request back in their true places.
+fn Mind.stand_corrected(edit self, truth: View, sentence: Sentence) {
+  claim if is_grammatical(truth, sentence) { is_grammatical(@view, sentence) }
+
+  request = sentence.request
+  @view.copy_tie(request.speaker, request.listener, from: truth)
+  @view.copy_tie(request.speaker, request.object, from: truth)
+  @view.copy_tie(request.listener, request.object, from: truth)
+}
+
+// What a courtier made of a request.
+pub type Impression =
+  | unremarkable
+  | corrected  // It was faultless, and contradicted something that they believed.
+  | noticed(List<Reaction>)
+
+// `owner` is the courtier whose mind this is.
+pub fn Mind.hear(
+  edit self,
+  owner: Person,
+  truth: View,
+  sentence: Sentence,
+  turn: Int,
+) -> Impression {
+  require owner != :king and owner != :baker
+
+  // Correct speech is never punished, and leaves the courtier agreeing with it.
+  claim if is_grammatical(truth, sentence) {
+    result is not :noticed(_)
+      and is_grammatical(@view, sentence)
+      and @doubts == old @doubts
+      and @sulks_until == old @sulks_until
+  }
+
+  // No slip gets past a courtier who knows the truth.
+  claim if old @view == truth and not is_grammatical(truth, sentence) { result is :noticed(_) }
+
+  // One request can't give the game away.
+  claim @doubts <= old @doubts + 1
+
+  if words_at_fault(truth, sentence).is_empty() {
+    if words_at_fault(@view, sentence).is_empty() { return :unremarkable }
+    @stand_corrected(truth, sentence)
+    return :corrected
+  }
+
+  // Every word is judged by what the courtier believed before the sentence began.
+  reactions = Slot.all.filter_map(slot => @notice(truth, sentence, slot))
+  if reactions.is_empty() { return :unremarkable }
+  for reaction in reactions {
+    if reaction.reading != :clue { @believe(reaction.implication) }
+    if reaction.reading == :insult and reaction.implication.person == owner {
+      @sulks_until = turn + sulk_turns
+    }
+  }
+
+  if reactions.any(reaction => reaction.reading == :clue) { @grow_suspicious(owner, truth) }
+  :noticed(reactions)
+}

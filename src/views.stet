@@ -80,3 +80,16 @@ pub fn View.place(edit self, person: Person, standing: Standing, other: Person) 
 
   @set_rank(person, @rank(other) + step)
 }
+
+// Gives both people the ranks that they have in another view, and the same closeness.
+pub fn View.copy_tie(edit self, a: Person, b: Person, from: View) {
+  @set_rank(a, from.rank(a))
+  @set_rank(b, from.rank(b))
+  @set_closeness(a, b, from.tie(a, b).closeness)
+}
+
+// Gives `person` the rank and the friends that `of` has in another view.
+pub fn View.copy_place(edit self, person: Person, from: View, of: Person) {
+  @set_rank(person, from.rank(of))
+  for other in Person.all { @set_closeness(person, other, from.tie(of, other).closeness) }
+}
