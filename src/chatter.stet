@@ -77,3 +77,19 @@ pub fn conversation(court: Court, errands: [Errand], notes: [Note], edit rng: Rn
 
   heard
 }
+
+const lines_after_a_slip = 2
+
+// Returns a line or two that the courtiers wouldn't have said that way before the King spoke.
+pub fn changed_talk(before: Court, after: Court, edit rng: Rng) -> List<Note> {
+  var heard = List<Note>()
+  var changed =
+    possible_talk(after, edit rng).filter(each => before.voice(each) != after.voice(each))
+  for _ in 0..lines_after_a_slip {
+    request = pick(changed, edit rng) else break
+    heard.push(overhear(after, request))
+    changed.retain(other => other.speaker != request.speaker)
+  }
+
+  heard
+}

@@ -1,5 +1,6 @@
 // Reads what the player typed.
 import ./court { Room }
+import ./grammar { Sentence }
 import ./people { Person }
 import ./words
 
@@ -8,16 +9,22 @@ pub type Command =
   | go(Room)
   | visit(Person)
   | listen
+  | say(Sentence)
   | notes(List<Person>)
   | errands
+  | tutor
   | help
   | quit
 
-pub type Confusion = unknown_command | unknown_place | unknown_person(Text)
+pub type Confusion = unknown_command | unknown_place | unknown_person
 
-fn read_person(name: Str) -> Person {
-  Person.from_name(name) else fail Confusion.unknown_person(name)
+pub table Confusion.advice(self) -> Text {
+  :unknown_command => "The tutor doesn't follow. Try 'help'."
+  :unknown_place   => "You can go to the hall, the garden, the library or a courtier."
+  :unknown_person  => "Nobody at court goes by that name. Try 'look'."
 }
+
+fn read_person(name: Str) -> Person { Person.from_name(name) else fail Confusion.unknown_person }
 
 fn read_destination(operands: [Text]) -> Command {
   [name] = operands else fail Confusion.unknown_place
@@ -35,8 +42,12 @@ pub fn read_command(line: Str) -> Command {
     "listen" => :listen
     "notes" => :notes(operands.map(name => read_person(name)))
     "errands" => :errands
+    "say" => :say(words.read_sentence(operands))
+    "tutor" => :tutor
     "help" => :help
     "quit" => :quit
+    // A request begins with a name, but a long line may be one whose name is misspelled.
+    _ if Person.from_name(first) is not none or typed.size >= 4 => :say(words.read_sentence(typed))
     else => fail Confusion.unknown_command
   }
 }
@@ -49,4 +60,6 @@ test read_command {
 }
 
 expect read_command("go") fails :unknown_place
+expect read_command("say Queen, vel nel paneri") == read_command("Queen, vel nel paneri")
+expect read_command("Quean, vel nel paneri") fails words.Misreading.unknown_person("quean")
 expect read_command("xyzzy") fails :unknown_command

@@ -1,7 +1,7 @@
 // The palace: the true order of the court, where everyone is, and what each of them believes.
 import random { Rng }
 import ./grammar { Request, Sentence, inflect, is_grammatical }
-import ./minds { Impression, Mind }
+import ./minds { Impression, Mind, Reaction }
 import ./people { Person, head_count, officers }
 import ./views { View }
 
@@ -87,6 +87,10 @@ pub fn Court.voice(self, request: Request) -> Sentence {
 }
 
 pub data Hearing { hearer: Person, impression: Impression }
+
+pub fn Hearing.reactions(self) -> List<Reaction> {
+  if @impression is :noticed(reactions) { reactions } else { [] }
+}
 
 // The King says the sentence aloud. Returns what each courtier in the room made of it.
 pub fn Court.proclaim(edit self, sentence: Sentence, turn: Int) -> List<Hearing> {

@@ -1,20 +1,27 @@
 // One day at court. Each line that the player types gets some lines in reply.
+part requests
+
 import random { Rng }
 import ./chatter
-import ./commands { Command, read_command }
+import ./commands { Command, Confusion, read_command }
 import ./court { Court, Room, open_rooms }
 import ./day
 import ./errands { Errand, deal_errands }
-import ./layout { lines_of }
+import ./grammar { Request, Sentence }
+import ./layout { capitalize, lines_of }
+import ./narration
 import ./notebook { Note }
 import ./people { Person, mention_all }
 import ./story
+import ./tutor
+import ./words { Misreading }
 
 pub type Game {
   seed: u32,
   court: Court,
   errands: List<Errand>,
   notes: List<Note>,
+  faulty_sentences: List<Sentence> = [],
   turn: Int = 0,
   has_quit: Bool = false,
 }
@@ -34,11 +41,15 @@ pub fn Game.opening(self) -> List<Text> {
 }
 
 pub fn Game.respond(edit self, line: Str) -> List<Text> {
-  command = read_command(line) catch confusion {
-    return match confusion {
-      :unknown_command => ["The tutor doesn't follow. Try 'help'."]
-      :unknown_place => ["You can go to the hall, the garden, the library or a courtier."]
-      :unknown_person(_) => ["Nobody at court goes by that name. Try 'look'."]
+  // Nothing that the player says changes the mind of a courtier who is out of the room.
+  claim every person: Person {
+    (old @court).is_in_earshot(person) or @court.mind(person) == (old @court).mind(person)
+  }
+
+  command = read_command(line) catch problem {
+    return match problem {
+      Confusion(confusion) => [confusion.advice()]
+      Misreading(misreading) => ["The tutor coughs over your words. {tutor.explain(misreading)}"]
     }
   }
 
@@ -52,6 +63,8 @@ fn Game.carry_out(edit self, command: Command) -> List<Text> {
     :go(room) => @go(room)
     :visit(person) => @go(@court.room_of(person))
     :listen => @listen()
+    :say(sentence) => @say(sentence)
+    :tutor => @review_slips()
     :notes(people) => @reread(people)
     :errands => @list_errands()
     :help => lines_of(story.help)

@@ -46,3 +46,45 @@ test "only those in the room are overheard, and an empty room costs no time" (se
   expect game.reply("listen").starts_with("There's nobody here")
   expect game.turn == 2
 }
+
+test "a faultless request is obeyed, and its errand is ticked off" {
+  var game = Game.new(1)
+  expect game.reply("queen vel nel paneri").contains("[x] Have the Queen feed you.")
+  expect game.errands.count(errand => errand.is_done) == 1
+  expect not game.reply("queen vel nel paneri").contains("[x]")
+  expect game.reply("tutor").contains("Not a slip")
+}
+
+test "a slip is taken up by the room, and named by the tutor" {
+  var game = Game.new(1)
+  reply = game.reply("Queen, vol nel paneri")
+  expect reply.contains(
+    "The Dowager and the Queen take 'vol' as an insult to the rank of the Queen."
+  )
+  expect reply.contains("The Queen begins to sulk.")
+  expect reply.contains("The -ol of 'vol' implied that the Queen ranks below you.")
+  expect game.errands.all(errand => not errand.is_done)
+  expect game.notes.last() is some(note) and not note.untrue.is_empty()
+  expect game.reply("notes").contains("Don't copy")
+  expect game.reply("tutor").contains(`The king would say "Queen, vel nel paneri."`)
+
+  retry = game.reply("Queen, vel nel paneri")
+  expect retry.contains("corrected.") and retry.contains("The Queen is sulking")
+  expect game.errands.all(errand => not errand.is_done)
+}
+
+test "a slip that the listener already believes is obeyed, but the tutor still names it" {
+  var game = Game.new(1)
+  expect game.reply("Queen, vel Baker kol duloth").contains("your new favorite")
+  again = game.reply("Queen, vel Baker kol duloth")
+  expect again.contains("counts out") and not again.contains("promotion")
+  expect again.contains("The -ol of 'kol' implied that the Baker is close to you.")
+}
+
+test "a line that can't be read or said changes nothing" {
+  var game = Game.new(1)
+  _ = game.respond(
+    each("xyzzy", "go", "notes cook", "say", "Queen, vel nel panel", "Abbot, vash nosh panoth")
+  )
+  expect game == Game.new(1)
+}

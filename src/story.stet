@@ -1,5 +1,6 @@
 // The passages that are the same every day.
 import ./court { Room }
+import ./grammar { Verb }
 
 pub const introduction = """
   SPEAKING UNDER THE CROWN
@@ -22,11 +23,13 @@ pub const help = """
   These each take a quarter of an hour:
     go garden        walk to the hall, the garden, the library or a courtier
     listen           overhear the courtiers in this room
+    Queen, ...       make a request in the court tongue
   These take no time:
     errands          see the king's list
     notes            reread what you've overheard
     notes Abbot King reread just the lines that involve both of these
     look             see who is where
+    tutor            go over your slips, and hear what you should have said
     quit             give up the crown
   """
 
@@ -37,4 +40,15 @@ pub table arrival(room: Room) -> Text {
   :garden    => "You stroll into the garden, and try not to look at the rosemary."
   :library   => "You enter the library, where nothing has risen in years."
   :bakehouse => barred_door
+}
+
+// What a courtier does on being asked. `doer` starts the sentence.
+pub table deed(verb: Verb, doer: Str, object: Str) -> Text {
+  :feed     | _ | _ => "{doer} sends for a loaf for {object}. Today's batch is oddly burnt."
+  :pay      | _ | _ => "{doer} counts out ten gold pieces for {object}, sighing at each."
+  :advise   | _ | _ => "{doer} dictates eleven pages of advice for {object}."
+  :serenade | _ | _ => "{doer} sings in honor of {object}, loudly enough to lift the pigeons."
+  :praise   | _ | _ => "{doer} praises {object} until the adjectives run out."
+  :fetch    | _ | _ => "{doer} sends a page running for {object}."
+  :dismiss  | _ | _ => "{doer} finds urgent business elsewhere for {object}."
 }

@@ -1,0 +1,64 @@
+// Tells the player how the room took a request.
+import ./court { Court, Hearing }
+import ./grammar { Sentence }
+import ./layout { capitalize }
+import ./minds { Reaction }
+import ./people { Person, mention_all }
+import ./words
+
+// Begins a sentence about some courtiers, as in "The Abbot takes" or "The Abbot and the Jester
+// take".
+fn they(people: [Person], verb: Str) -> Text {
+  "{capitalize(mention_all(people))} {verb}{if people.size == 1 { "s" } else { "" }}"
+}
+
+fn taken_as(reaction: Reaction) -> Text {
+  person = reaction.implication.person.mention()
+  match (reaction.reading, reaction.implication.relation) {
+    (:insult, :rank(_)) => "an insult to the rank of {person}."
+    (:insult, :bond(_)) => "an insult: {person} is out of favor."
+    (:promotion, :rank(_)) => "a promotion for {person}."
+    (:promotion, :bond(_)) => "a promotion: {person} is your new favorite."
+    (:clue, :rank(_)) => "a clue. What king looks up to {person}?"
+    (:clue, :bond(_)) => "a clue. Surely the king knows who the friends of {person} are?"
+  }
+}
+
+// Returns a line for each way that a word was taken, with all who took it that way.
+pub fn reactions(sentence: Sentence, hearings: [Hearing]) -> List<Text> {
+  var distinct_reactions = List<Reaction>()
+  for hearing in hearings {
+    for reaction in hearing.reactions() { _ = distinct_reactions.push_unique(reaction) }
+  }
+
+  var lines = distinct_reactions.sorted_by(reaction => Int(reaction.slot)).map(reaction => {
+    hearers = hearings.filter(each => each.reactions().has(reaction)).map(each => each.hearer)
+    word = words.spell_word(sentence, reaction.slot)
+    "{they(hearers, "take")} '{word}' as {taken_as(reaction)}"
+  })
+
+  corrected = hearings.filter(each => each.impression == :corrected).map(each => each.hearer)
+  if not corrected.is_empty() { lines.push("{they(corrected, "stand")} corrected.") }
+  lines
+}
+
+// Returns a line for each change of mood among those in the room.
+pub fn moods(before: Court, after: Court) -> List<Text> {
+  company = after.company()
+  var lines = List<Text>()
+  hurt = company.filter(each => after.mind(each).sulks_until > before.mind(each).sulks_until)
+  if not hurt.is_empty() { lines.push("{they(hurt, "begin")} to sulk.") }
+
+  doubters = company.filter(each => after.mind(each).doubts > before.mind(each).doubts)
+  curious = doubters.filter(each => after.mind(each).doubts == 1)
+  if not curious.is_empty() {
+    lines.push("{they(curious, "notice")} the flour on your cuffs.")
+  }
+
+  wary = doubters.filter(each => after.mind(each).doubts == 2)
+  if not wary.is_empty() {
+    lines.push("{they(wary, "stare")} at your oven burns. One more clue would do it.")
+  }
+
+  lines
+}

@@ -1,0 +1,64 @@
+// What happens when the player makes a request.
+part of game
+
+fn Game.say(edit self, sentence: Sentence) -> List<Text> {
+  request = sentence.request
+  listener = request.listener
+  if not @court.is_in_earshot(listener) {
+    return [
+      "The tutor coughs over your words. The {listener.title} is in the {@court.room_of(listener)}.",
+    ]
+  }
+
+  before = copy @court
+  hearings = @court.proclaim(sentence, @turn)
+  var lines: List<Text> = ["You say \"{words.spell(sentence)}\" ({words.translate(request)})"]
+  lines += narration.reactions(sentence, hearings) + narration.moods(before, @court)
+
+  faults = tutor.name_faults(@court.truth, sentence)
+  if not faults.is_empty() {
+    @faulty_sentences.push(sentence)
+    lines += @overhear_changes(before)
+  }
+
+  if hearings.any(each => each.hearer == listener and each.impression is :noticed(_)) {
+    lines.push("In the stir, the {listener.title} forgets to do as you asked.")
+  } else if @court.mind(listener).is_sulking(@turn) {
+    lines.push("The {listener.title} is sulking, and pretends not to hear.")
+  } else {
+    lines += @obey(request)
+  }
+
+  if not faults.is_empty() {
+    lines += ["", "The tutor whispers:"] + faults.map(fault => "  {fault}")
+  }
+
+  lines + @pass_time(staying: [listener, request.object])
+}
+
+fn Game.overhear_changes(edit self, before: Court) -> List<Text> {
+  var rng = @dice(:talk)
+  heard = chatter.changed_talk(before, @court, edit rng)
+  if heard.is_empty() { return [] }
+  @notes.extend(heard)
+  ["", "At once, the talk changes:"] + heard.flat_map(note => note.lines()) + [""]
+}
+
+fn Game.obey(edit self, request: Request) -> List<Text> {
+  var lines: List<Text> = [
+    story.deed(request.verb, capitalize(request.listener.mention()), request.object.mention()),
+  ]
+  for edit errand in @errands {
+    if errand.request == request and not errand.is_done {
+      errand.is_done = true
+      lines.push(errand.describe())
+    }
+  }
+
+  lines
+}
+
+fn Game.review_slips(self) -> List<Text> {
+  if @faulty_sentences.is_empty() { return ["\"Not a slip so far,\" says the tutor."] }
+  @faulty_sentences.flat_map(sentence => tutor.review(@court.truth, sentence))
+}
