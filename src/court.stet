@@ -79,6 +79,8 @@ pub fn Court.move(edit self, person: Person, room: Room) {
   @rooms[Int(person)] = room
 }
 
+pub fn Court.soothe(edit self, person: Person) { @minds[Int(person)].forgive() }
+
 // Returns the request as its speaker says it.
 pub fn Court.voice(self, request: Request) -> Sentence {
   claim result.request == request and is_grammatical(@mind(request.speaker).view, result)

@@ -7,8 +7,9 @@ import ./commands { Command, Confusion, read_command }
 import ./court { Court, Room, open_rooms }
 import ./day
 import ./errands { Errand, deal_errands }
-import ./grammar { Request, Sentence }
+import ./grammar { Request, Sentence, Verb }
 import ./layout { capitalize, lines_of }
+import ./minds { certainty }
 import ./narration
 import ./notebook { Note }
 import ./people { Person, mention_all }
@@ -80,9 +81,26 @@ fn Game.status(self) -> Text {
 }
 
 fn Game.look(self) -> List<Text> {
-  Room.all.map(room => {
+  var lines = Room.all.map(room => {
     "In the {room}: {mention_all(Person.all.filter(person => @court.room_of(person) == room))}."
   })
+
+  for person in Person.all {
+    mind = @court.mind(person)
+    if mind.is_sulking(@turn) {
+      lines.push(
+        "The {person.title} will sulk until {day.clock(mind.sulks_until)}, unless praised."
+      )
+    }
+
+    if mind.doubts > 0 {
+      lines.push(
+        "The {person.title} has {mind.doubts} of the {certainty} clues that would unmask you."
+      )
+    }
+  }
+
+  lines
 }
 
 fn Game.go(edit self, room: Room) -> List<Text> {

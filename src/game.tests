@@ -1,3 +1,5 @@
+import ./grammar { inflect }
+
 fn Game.reply(edit self, line: Str) -> Text { @respond(line).join("\n") }
 
 test "walking takes a quarter of an hour, and looking takes none" {
@@ -87,4 +89,41 @@ test "a line that can't be read or said changes nothing" {
     each("xyzzy", "go", "notes cook", "say", "Queen, vel nel panel", "Abbot, vash nosh panoth")
   )
   expect game == Game.new(1)
+}
+
+// Makes the request without a slip.
+fn Game.ask(edit self, listener: Person, verb: Verb, object: Person) -> Text {
+  request = Request { speaker: :king, listener, verb, object }
+  @reply(words.spell(inflect(@court.truth, request)))
+}
+
+test "fetching and dismissing change who is in earshot" {
+  var game = Game.new(1)
+  expect game.ask(:queen, :fetch, :abbot).contains("The Abbot comes in.")
+  expect game.court.is_in_earshot(:abbot)
+  expect game.ask(:queen, :dismiss, :abbot).contains("The Abbot leaves for the garden.")
+  expect not game.court.is_in_earshot(:abbot)
+}
+
+test "nobody can move the King or the Baker" {
+  var game = Game.new(1)
+  _ = game.ask(:queen, each(Verb.fetch, :dismiss), each(Person.king, :baker))
+  expect game.court.room_of(:king) == :hall and game.court.room_of(:baker) == :bakehouse
+}
+
+test "praise ends a sulk, but only if it's heard" {
+  var game = Game.new(1)
+  _ = game.respond("Queen, vol nel paneri")
+  expect game.reply("look").contains("The Queen will sulk until 9:30")
+  _ = game.ask(:dowager, :dismiss, :queen)
+  expect game.ask(:dowager, :praise, :queen).contains("isn't here to hear it")
+  _ = game.ask(:dowager, :fetch, :queen)
+  expect game.ask(:dowager, :praise, :queen).contains("stops sulking")
+  expect game.ask(:queen, :feed, :king).contains("[x]")
+}
+
+test "a look shows who is suspicious" {
+  var game = Game.new(1)
+  _ = game.respond("Queen, val nel paneri")
+  expect game.reply("look").contains("The Dowager has 1 of the 3 clues")
 }

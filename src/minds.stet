@@ -20,6 +20,8 @@ pub fn Mind.new(view: View) -> Mind { Mind { view } }
 
 pub fn Mind.is_sulking(self, turn: Int) -> Bool { turn < @sulks_until }
 
+pub fn Mind.forgive(edit self) { @sulks_until = 0 }
+
 pub fn Mind.is_sure(self) -> Bool { @doubts >= certainty }
 
 pub type Reading = insult | promotion | clue

@@ -48,6 +48,7 @@ fn Game.obey(edit self, request: Request) -> List<Text> {
   var lines: List<Text> = [
     story.deed(request.verb, capitalize(request.listener.mention()), request.object.mention()),
   ]
+  lines += @take_effect(request.verb, request.object)
   for edit errand in @errands {
     if errand.request == request and not errand.is_done {
       errand.is_done = true
@@ -56,6 +57,33 @@ fn Game.obey(edit self, request: Request) -> List<Text> {
   }
 
   lines
+}
+
+// Three of the verbs give the player some control over who listens, and in what mood.
+fn Game.take_effect(edit self, verb: Verb, object: Person) -> List<Text> {
+  is_here = @court.room_of(object) == @court.room_of(:king)
+  match verb {
+    :feed | :pay | :advise | :serenade => []
+    :fetch => {
+      if is_here { return ["The page doesn't have far to go."] }
+      if object == :baker { return [story.barred_door] }
+      @move_courtier(object, @court.room_of(:king))
+    }
+    :dismiss => {
+      if object == :king { return ["You stay where you are. It's your palace."] }
+      if not is_here { return ["The {object.title} is elsewhere already."] }
+      @move_courtier(object, if @court.room_of(object) == :garden { :library } else { :garden })
+    }
+    :praise => {
+      if not @court.mind(object).is_sulking(@turn) { return [] }
+      if not is_here {
+        return ["It's a pity that the {object.title} isn't here to hear it."]
+      }
+
+      @court.soothe(object)
+      ["The {object.title} glows, and stops sulking."]
+    }
+  }
 }
 
 fn Game.review_slips(self) -> List<Text> {

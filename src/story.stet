@@ -28,7 +28,7 @@ pub const help = """
     errands          see the king's list
     notes            reread what you've overheard
     notes Abbot King reread just the lines that involve both of these
-    look             see who is where
+    look             see who is where, and who is sulking or suspicious
     tutor            go over your slips, and hear what you should have said
     quit             give up the crown
   """
