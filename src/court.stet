@@ -79,13 +79,24 @@ pub fn Court.move(edit self, person: Person, room: Room) {
   @rooms[Int(person)] = room
 }
 
-pub fn Court.soothe(edit self, person: Person) { @minds[Int(person)].forgive() }
+pub fn Court.soothe(edit self, person: Person) {
+  require @is_in_earshot(person)
+
+  @minds[Int(person)].forgive()
+}
 
 // Returns the request as its speaker says it.
 pub fn Court.voice(self, request: Request) -> Sentence {
   claim result.request == request and is_grammatical(@mind(request.speaker).view, result)
 
   inflect(@mind(request.speaker).view, request)
+}
+
+// Whoever was out of earshot has the same beliefs, doubts and mood as before.
+pub spec fn spares_the_absent(before: Court, after: Court) -> Bool {
+  every person: Person {
+    before.is_in_earshot(person) or after.mind(person) == before.mind(person)
+  }
 }
 
 pub data Hearing { hearer: Person, impression: Impression }
@@ -96,10 +107,7 @@ pub fn Hearing.reactions(self) -> List<Reaction> {
 
 // The King says the sentence aloud. Returns what each courtier in the room made of it.
 pub fn Court.proclaim(edit self, sentence: Sentence, turn: Int) -> List<Hearing> {
-  claim every person: Person {
-    (old self).is_in_earshot(person) or @mind(person) == (old self).mind(person)
-  }
-
+  claim spares_the_absent(old self, self)
   claim @truth == old @truth and @rooms == old @rooms
 
   var hearings = List<Hearing>()

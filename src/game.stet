@@ -4,8 +4,9 @@ part requests
 import random { Rng }
 import ./chatter
 import ./commands { Command, Confusion, read_command }
-import ./court { Court, Room, open_rooms }
+import ./court { Court, Room, open_rooms, spares_the_absent }
 import ./day
+import ./endings { Ending }
 import ./errands { Errand, deal_errands }
 import ./grammar { Request, Sentence, Verb }
 import ./layout { capitalize, lines_of }
@@ -13,6 +14,7 @@ import ./minds { certainty }
 import ./narration
 import ./notebook { Note }
 import ./people { Person, mention_all }
+import ./slips { words_at_fault }
 import ./story
 import ./tutor
 import ./words { Misreading }
@@ -35,7 +37,18 @@ pub fn Game.new(seed: u32) -> Game {
   Game { seed, court, errands: deal_errands(edit rng), notes }
 }
 
-pub fn Game.is_over(self) -> Bool { @has_quit or @turn >= day.sundown }
+// An errand that's finished in the last turn still counts, unless it gave the player away.
+pub fn Game.ending(self) -> Ending? {
+  if Person.all.first_where(person => @court.mind(person).is_sure()) is some(accuser) {
+    return :unmasked(accuser)
+  }
+
+  if @errands.all(errand => errand.is_done) { return :finished }
+  if @turn >= day.sundown { return :sundown }
+  if @has_quit { :quit } else { none }
+}
+
+pub fn Game.is_over(self) -> Bool { @ending() is not none }
 
 pub fn Game.opening(self) -> List<Text> {
   lines_of(story.introduction) + [""] + @reread([]) + [""] + @list_errands() + ["", @status()]
@@ -43,9 +56,7 @@ pub fn Game.opening(self) -> List<Text> {
 
 pub fn Game.respond(edit self, line: Str) -> List<Text> {
   // Nothing that the player says changes the mind of a courtier who is out of the room.
-  claim every person: Person {
-    (old @court).is_in_earshot(person) or @court.mind(person) == (old @court).mind(person)
-  }
+  claim spares_the_absent(old @court, @court)
 
   command = read_command(line) catch problem {
     return match problem {
@@ -55,7 +66,16 @@ pub fn Game.respond(edit self, line: Str) -> List<Text> {
   }
 
   reply = @carry_out(command)
-  reply + if @is_over() { [story.farewell] } else { ["", @status()] }
+  closing = if @ending() is some(ending) { @epilogue(ending) } else { [@status()] }
+  if reply.is_empty() { closing } else { reply + [""] + closing }
+}
+
+fn Game.epilogue(self, ending: Ending) -> List<Text> {
+  slip_count = @faulty_sentences.sum(sentence => words_at_fault(@court.truth, sentence).size)
+  done = @errands.count(errand => errand.is_done)
+  score = "Day {@seed}: {done} of {@errands.size} errands by {day.clock(@turn)}, "
+    + "with {slip_count.with_noun("slip", "slips")}."
+  endings.scene(ending, @court, slip_count) + [""] + endings.solution(@court) + ["", score]
 }
 
 fn Game.carry_out(edit self, command: Command) -> List<Text> {

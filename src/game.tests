@@ -18,7 +18,7 @@ test "the day ends at sundown" {
     _ = game.respond(if turn % 2 == 0 { "go garden" } else { "go hall" })
   }
 
-  expect game.is_over()
+  expect game.ending() == :sundown
 }
 
 test "listening fills the notebook, which can be searched by person" {
@@ -126,4 +126,29 @@ test "a look shows who is suspicious" {
   var game = Game.new(1)
   _ = game.respond("Queen, val nel paneri")
   expect game.reply("look").contains("The Dowager has 1 of the 3 clues")
+}
+
+test "the third clue unmasks the player, who is then addressed as a baker" {
+  var game = Game.new(1)
+  for _ in 0..2 { _ = game.respond("Queen, val nol panori") }
+
+  expect not game.is_over()
+  reply = game.reply("Queen, val nel paneri")
+  expect game.ending() == :unmasked(:dowager)
+  expect reply.contains(`"King, vosh Baker kosh tavath." (fetch the Baker)`)
+  expect reply.contains("The -al of 'val' implied that the Queen ranks above you.")
+  expect reply.contains("Dowager > Queen = Baker > ")
+  expect reply.ends_with("Day 1: 0 of 8 errands by 8:45, with 7 slips.")
+}
+
+test "the day is won when the list is done" (seed: u32) {
+  var game = Game.new(seed), reply = ""
+  for errand in copy game.errands {
+    expect not game.is_over()
+    _ = game.respond("go {errand.request.listener}")
+    reply = game.ask(errand.request.listener, errand.request.verb, errand.request.object)
+  }
+
+  expect game.ending() == :finished
+  expect reply.contains("Not one slip!") and not reply.contains("go to bed believing")
 }

@@ -2,6 +2,8 @@
 part of game
 
 fn Game.say(edit self, sentence: Sentence) -> List<Text> {
+  claim spares_the_absent(old @court, @court)
+
   request = sentence.request
   listener = request.listener
   if not @court.is_in_earshot(listener) {
@@ -33,7 +35,8 @@ fn Game.say(edit self, sentence: Sentence) -> List<Text> {
     lines += ["", "The tutor whispers:"] + faults.map(fault => "  {fault}")
   }
 
-  lines + @pass_time(staying: [listener, request.object])
+  // Nobody wanders out of the last scene.
+  lines + @pass_time(staying: if @is_over() { Person.all } else { [listener, request.object] })
 }
 
 fn Game.overhear_changes(edit self, before: Court) -> List<Text> {
@@ -45,6 +48,8 @@ fn Game.overhear_changes(edit self, before: Court) -> List<Text> {
 }
 
 fn Game.obey(edit self, request: Request) -> List<Text> {
+  claim spares_the_absent(old @court, @court)
+
   var lines: List<Text> = [
     story.deed(request.verb, capitalize(request.listener.mention()), request.object.mention()),
   ]
@@ -61,6 +66,8 @@ fn Game.obey(edit self, request: Request) -> List<Text> {
 
 // Three of the verbs give the player some control over who listens, and in what mood.
 fn Game.take_effect(edit self, verb: Verb, object: Person) -> List<Text> {
+  claim spares_the_absent(old @court, @court)
+
   is_here = @court.room_of(object) == @court.room_of(:king)
   match verb {
     :feed | :pay | :advise | :serenade => []
@@ -76,7 +83,7 @@ fn Game.take_effect(edit self, verb: Verb, object: Person) -> List<Text> {
     }
     :praise => {
       if not @court.mind(object).is_sulking(@turn) { return [] }
-      if not is_here {
+      if not @court.is_in_earshot(object) {
         return ["It's a pity that the {object.title} isn't here to hear it."]
       }
 

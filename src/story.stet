@@ -52,3 +52,13 @@ pub table deed(verb: Verb, doer: Str, object: Str) -> Text {
   :fetch    | _ | _ => "{doer} sends a page running for {object}."
   :dismiss  | _ | _ => "{doer} finds urgent business elsewhere for {object}."
 }
+
+pub const homecoming = """
+  The list is done, and nobody has called the guards. The king comes back with
+  singed eyebrows, and you trade hats behind the door.
+  """
+
+pub const nightfall = """
+  The sun sets with errands still undone. The king comes back for his crown,
+  reads the list, and says that he didn't finish your loaves either.
+  """

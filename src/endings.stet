@@ -1,0 +1,68 @@
+// How the day ends, and what the player is told then.
+import ./court { Court }
+import ./grammar { Request }
+import ./layout { capitalize, lines_of }
+import ./people { Person, mention_all }
+import ./story
+import ./views { View }
+import ./words
+
+pub type Ending = unmasked(by: Person) | finished | sundown | quit
+
+table honor(slip_count: Int) -> Str {
+  0     => "Not one slip! He makes you Royal Grammarian, and asks for lessons."
+  1..=2 => "He makes you Baker to the Crown, with a small hat of your own."
+  3..=5 => "He lets you keep the day's wages, and the tutor lies down."
+  else  => "He'll be sorting out who outranks whom until spring."
+}
+
+pub fn scene(ending: Ending, court: Court, slip_count: Int) -> List<Text> {
+  match ending {
+    :unmasked(accuser) => {
+      request = Request { speaker: accuser, listener: :king, verb: :fetch, object: :baker }
+      [
+        "The {accuser.title} looks below the hat at last, and speaks to you as to a baker:",
+        "  \"{words.spell(court.voice(request))}\" ({words.translate(request)})",
+        "You are unmasked. The guards are very nice about it, and ask after the rolls.",
+      ]
+    }
+    :finished => lines_of(story.homecoming) + [honor(slip_count)]
+    :sundown => lines_of(story.nightfall)
+    :quit => [story.farewell]
+  }
+}
+
+// Lists everyone from the top down, as in "Dowager > King = Queen > Abbot".
+fn ladder(view: View) -> Text {
+  ranked = Person.all.sorted_by(person => -view.rank(person))
+  ranked
+    .chunks_by(person => view.rank(person))
+    .map(equals => equals.map(person => person.title).join(" = "))
+    .join(" > ")
+}
+
+fn friendships(view: View) -> Text {
+  var pairs = List<Text>()
+  for at, a in Person.all {
+    for b in Person.all[at + 1..] {
+      if view.are_close(a, b) { pairs.push("{a.title}+{b.title}") }
+    }
+  }
+
+  pairs.join(", ")
+}
+
+// Gives away the puzzle's answer, and shows what the player's slips have made of it.
+pub fn solution(court: Court) -> List<Text> {
+  var lines: List<Text> = [
+    "The true order of the court, and its friendships:",
+    "  {ladder(court.truth)}",
+    "  {friendships(court.truth)}",
+  ]
+  for order, believers in Person.all.group_by(person => ladder(court.mind(person).view)) {
+    if order == ladder(court.truth) { continue }
+    lines += ["{capitalize(mention_all(believers))} will go to bed believing:", "  {order}"]
+  }
+
+  lines
+}
