@@ -13,6 +13,8 @@ pub type Command =
   | notes(List<Person>)
   | errands
   | tutor
+  | vocabulary
+  | hint
   | help
   | quit
 
@@ -44,6 +46,8 @@ pub fn read_command(line: Str) -> Command {
     "errands" => :errands
     "say" => :say(words.read_sentence(operands))
     "tutor" => :tutor
+    "words" => :vocabulary
+    "hint" => :hint
     "help" => :help
     "quit" => :quit
     // A request begins with a name, but a long line may be one whose name is misspelled.

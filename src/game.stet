@@ -10,6 +10,7 @@ import ./endings { Ending }
 import ./errands { Errand, deal_errands }
 import ./grammar { Request, Sentence, Verb }
 import ./layout { capitalize, lines_of }
+import ./lessons
 import ./minds { certainty }
 import ./narration
 import ./notebook { Note }
@@ -25,6 +26,7 @@ pub type Game {
   errands: List<Errand>,
   notes: List<Note>,
   faulty_sentences: List<Sentence> = [],
+  hints_taken: Int = 0,
   turn: Int = 0,
   has_quit: Bool = false,
 }
@@ -51,7 +53,14 @@ pub fn Game.ending(self) -> Ending? {
 pub fn Game.is_over(self) -> Bool { @ending() is not none }
 
 pub fn Game.opening(self) -> List<Text> {
-  lines_of(story.introduction) + [""] + @reread([]) + [""] + @list_errands() + ["", @status()]
+  lines_of(story.introduction)
+    + [""]
+    + @reread([])
+    + [""]
+    + @list_errands()
+    + [""]
+    + lines_of(story.first_steps)
+    + ["", @status()]
 }
 
 pub fn Game.respond(edit self, line: Str) -> List<Text> {
@@ -74,7 +83,7 @@ fn Game.epilogue(self, ending: Ending) -> List<Text> {
   slip_count = @faulty_sentences.sum(sentence => words_at_fault(@court.truth, sentence).size)
   done = @errands.count(errand => errand.is_done)
   score = "Day {@seed}: {done} of {@errands.size} errands by {day.clock(@turn)}, "
-    + "with {slip_count.with_noun("slip", "slips")}."
+    + "with {slip_count.with_noun("slip", "slips")} and {@hints_taken.with_noun("hint", "hints")}."
   endings.scene(ending, @court, slip_count) + [""] + endings.solution(@court) + ["", score]
 }
 
@@ -88,6 +97,8 @@ fn Game.carry_out(edit self, command: Command) -> List<Text> {
     :tutor => @review_slips()
     :notes(people) => @reread(people)
     :errands => @list_errands()
+    :vocabulary => lessons.vocabulary()
+    :hint => @hint()
     :help => lines_of(story.help)
     :quit => {
       @has_quit = true
@@ -179,4 +190,10 @@ fn Game.reread(self, people: [Person]) -> List<Text> {
 fn Game.list_errands(self) -> List<Text> {
   ["The king's list, to finish by {day.clock(day.sundown)}:"]
     + @errands.map(errand => errand.describe())
+}
+
+// Returns the next hint, after those that were given before.
+fn Game.hint(edit self) -> List<Text> {
+  if @hints_taken < lessons.hints.size { @hints_taken += 1 }
+  List.filled_by(@hints_taken, at => "Hint {at + 1} of {lessons.hints.size}: {lessons.hints[at]}")
 }

@@ -138,7 +138,7 @@ test "the third clue unmasks the player, who is then addressed as a baker" {
   expect reply.contains(`"King, vosh Baker kosh tavath." (fetch the Baker)`)
   expect reply.contains("The -al of 'val' implied that the Queen ranks above you.")
   expect reply.contains("Dowager > Queen = Baker > ")
-  expect reply.ends_with("Day 1: 0 of 8 errands by 8:45, with 7 slips.")
+  expect reply.ends_with("Day 1: 0 of 8 errands by 8:45, with 7 slips and 0 hints.")
 }
 
 test "the day is won when the list is done" (seed: u32) {
@@ -151,4 +151,15 @@ test "the day is won when the list is done" (seed: u32) {
 
   expect game.ending() == :finished
   expect reply.contains("Not one slip!") and not reply.contains("go to bed believing")
+}
+
+test "hints come one at a time, and neither they nor the words take time" {
+  var game = Game.new(1)
+  expect game.reply("words").contains("pan- feed, dul- pay")
+  first = game.reply("hint")
+  expect first.contains("Hint 1 of 5") and not first.contains("Hint 2")
+  expect game.reply("hint").contains("a is above, e is level and o is below")
+  for _ in 0..9 { _ = game.respond("hint") }
+
+  expect game.reply("quit").ends_with("by 8:00, with 0 slips and 5 hints.")
 }

@@ -8,7 +8,7 @@ test "the game stops at quit, or when the input ends" with scenarios {
     left = run_command("", input: "quit\nxyzzy\n")
     expect left.exit_code == 0
     expect left.stdout.contains("go to see about your bread.")
-    expect left.stdout.ends_with("0 of 8 errands by 8:00, with 0 slips.\n\n")
+    expect left.stdout.ends_with("0 of 8 errands by 8:00, with 0 slips and 0 hints.\n\n")
 
     cut_off = run_command("", input: "")
     expect cut_off.exit_code == 0

@@ -17,6 +17,11 @@ pub const introduction = """
   ears. Start now, for here is breakfast."
   """
 
+pub const first_steps = """
+  Type a request as the Queen does, with the endings that a king would use. To
+  hear more first, type 'listen'. There are also 'words', 'hint' and 'help'.
+  """
+
 pub const farewell = "You hang the crown on a doorknob, and go to see about your bread."
 
 pub const help = """
@@ -30,6 +35,8 @@ pub const help = """
     notes Abbot King reread just the lines that involve both of these
     look             see who is where, and who is sulking or suspicious
     tutor            go over your slips, and hear what you should have said
+    words            see the stems, and the shape of a request
+    hint             have the tutor give away one more piece of the grammar
     quit             give up the crown
   """
 

@@ -1,0 +1,29 @@
+// What the tutor will teach. The stems are free, but each hint gives away some of the puzzle.
+import ./grammar { Verb }
+import ./words { me_stem, tail, third_person_stem, vowel, you_stem }
+
+pub fn vocabulary() -> List<Text> {
+  [
+    "Pronouns: {you_stem}- you, {me_stem}- me, {third_person_stem}- him or her",
+    "Verbs: {Verb.all.map(verb => "{verb.stem}- {verb.name}").join(", ")}",
+    "A request names the listener, and each row of dots is an ending:",
+    "  Abbot, {you_stem}... Jester {third_person_stem}... pan...    (Abbot, feed the Jester)",
+    "  Abbot, {you_stem}... {me_stem}... pan...           (Abbot, feed me)",
+    "Fetch and dismiss change who is listening. Praise ends a sulk, if it's heard.",
+  ]
+}
+
+pub const hints: List<Text> = [
+  "Every ending compares two people, and has two halves: a vowel, and then a tail. One half is "
+    + "for rank, and the other is for closeness.",
+  "The vowel is for rank: {vowel(:above)} is above, {vowel(:level)} is level and "
+    + "{vowel(:below)} is below. But above whom?",
+  "The tail is for closeness. A pronoun has -{tail(:you, :close)} between friends and "
+    + "-{tail(:you, :distant)} otherwise. A verb has -{tail(:verb, :close)} between friends and "
+    + "-{tail(:verb, :distant)} otherwise.",
+  "'You' and 'him or her' are measured from the speaker, so {you_stem}{vowel(:above)}- means "
+    + "'you, who outrank me'. But 'me' is measured from the listener, so "
+    + "{me_stem}{vowel(:above)}- means 'me, who outranks you'.",
+  "The verb measures its object from the listener, so pan{vowel(:above)}- means 'feed one who "
+    + "outranks you'. For each errand, look up its pairs of people in your notes.",
+]
