@@ -163,3 +163,9 @@ test "hints come one at a time, and neither they nor the words take time" {
 
   expect game.reply("quit").ends_with("by 8:00, with 0 slips and 5 hints.")
 }
+
+test "words that are taken the same way share a line" {
+  var game = Game.new(1)
+  expect game.respond("Queen, val nol paneri")[1]
+    == "The Dowager and the Queen take 'val' and 'nol' as a clue. What king looks up to the Queen?"
+}

@@ -24,17 +24,24 @@ fn taken_as(reaction: Reaction) -> Text {
   }
 }
 
-// Returns a line for each way that a word was taken, with all who took it that way.
+// Returns a line for each way that the words were taken, with all who took them that way.
 pub fn reactions(sentence: Sentence, hearings: [Hearing]) -> List<Text> {
-  var distinct_reactions = List<Reaction>()
+  var hearers_of = Map<Reaction, List<Person>>()
   for hearing in hearings {
-    for reaction in hearing.reactions() { _ = distinct_reactions.push_unique(reaction) }
+    for reaction in hearing.reactions() {
+      hearers_of.get_or_insert(reaction, []).push(hearing.hearer)
+    }
   }
 
-  var lines = distinct_reactions.sorted_by(reaction => Int(reaction.slot)).map(reaction => {
-    hearers = hearings.filter(each => each.reactions().has(reaction)).map(each => each.hearer)
+  // The words of a request about "me" all compare the same two people, so they can share a line.
+  var words_taken = Map<(List<Person>, Text), List<Text>>()
+  for reaction, hearers in hearers_of {
     word = words.spell_word(sentence, reaction.slot)
-    "{they(hearers, "take")} '{word}' as {taken_as(reaction)}"
+    words_taken.get_or_insert((hearers, taken_as(reaction)), []).push("'{word}'")
+  }
+
+  var lines = words_taken.map(((hearers, meaning), quoted) => {
+    "{they(hearers, "take")} {quoted.join(" and ")} as {meaning}"
   })
 
   corrected = hearings.filter(each => each.impression == :corrected).map(each => each.hearer)
