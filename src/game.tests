@@ -1,4 +1,5 @@
 import ./grammar { inflect }
+import ./views { Tie }
 
 fn Game.reply(edit self, line: Str) -> Text { @respond(line).join("\n") }
 
@@ -168,4 +169,63 @@ test "words that are taken the same way share a line" {
   var game = Game.new(1)
   expect game.respond("Queen, val nol paneri")[1]
     == "The Dowager and the Queen take 'val' and 'nol' as a clue. What king looks up to the Queen?"
+}
+
+type Move =
+  | listen
+  | visit(Person)
+  | ask(listener: Person, Verb, object: Person)
+  | blurt(listener: Person, Verb, object: Person, Tie, Tie, Tie)
+
+// Returns none if the move isn't a request.
+fn Game.sentence_for(self, move: Move) -> Sentence? {
+  match move {
+    :ask(listener, verb, object) if listener != :king and listener != object => {
+      inflect(@court.truth, Request { speaker: :king, listener, verb, object })
+    }
+    :blurt(listener, verb, object, a, b, c) if listener != :king and listener != object => {
+      Sentence {
+        request: Request { speaker: :king, listener, verb, object },
+        you: a,
+        object: b,
+        verb: c,
+      }
+    }
+    else => none
+  }
+}
+
+test "the rules hold through a day of careless play" (seed: u32, moves: List<Move>) {
+  var game = Game.new(seed)
+  for move in moves {
+    sentence = game.sentence_for(move)
+    if move is :visit(person) { _ = game.respond("go {person}") }
+    if sentence is some(said) { _ = game.respond("go {said.request.listener}") }
+    if game.is_over() { break }
+
+    before = copy game
+    reply = game.reply(if sentence is some(said) { words.spell(said) } else { "listen" })
+    expect game.court.truth == before.court.truth
+
+    // Whatever was overheard is what its speaker believes, and reached the screen.
+    for note in game.notes[before.notes.size..] {
+      request = note.sentence.request
+      expect note.sentence == inflect(game.court.mind(request.speaker).view, request)
+      expect reply.contains(words.spell(note.sentence))
+    }
+
+    is_slip = sentence is some(said)
+      and said.request.listener != :baker
+      and said != inflect(game.court.truth, said.request)
+    expect reply.contains("The tutor whispers") == is_slip
+    for person in Person.all {
+      (was, now) = (before.court.mind(person), game.court.mind(person))
+      if not before.court.is_in_earshot(person) { expect now == was }
+      if not is_slip {
+        expect now.doubts == was.doubts and now.sulks_until <= was.sulks_until
+      }
+    }
+
+    if game.is_over() { break }
+  }
 }
