@@ -229,3 +229,14 @@ test "the rules hold through a day of careless play" (seed: u32, moves: List<Mov
     if game.is_over() { break }
   }
 }
+
+test "the tutor says what's wrong with a line that isn't a sentence" {
+  var game = Game.new(1)
+  expect game.reply("Queen, vel Cook kosh panoth").ends_with("Nobody at court is called 'cook'.")
+  expect game.reply("Queen, vel King kel paneri").contains("Today you are the King.")
+  expect game.reply("Queen, vel Queen kel paneri").contains("never for themselves")
+  expect game.reply("Queen, kel nel paneri").ends_with("'kel', the pronoun should begin with v.")
+  expect game.reply("Queen, vel nel bakeri").contains("'bakeri' is no verb.")
+  expect game.reply("Queen, vel nel pan").ends_with("'pan' needs an ending.")
+  expect game.reply("Queen, vex nel paneri").contains("The -ex of 'vex' means nothing. A pronoun")
+}

@@ -3,9 +3,11 @@ import ./grammar { Verb }
 import ./words { me_stem, tail, third_person_stem, vowel, you_stem }
 
 pub fn vocabulary() -> List<Text> {
+  verbs = Verb.all.map(verb => "{verb.stem}- {verb.name}")
   [
     "Pronouns: {you_stem}- you, {me_stem}- me, {third_person_stem}- him or her",
-    "Verbs: {Verb.all.map(verb => "{verb.stem}- {verb.name}").join(", ")}",
+    "Verbs:    {verbs[..4].join(", ")},",
+    "          {verbs[4..].join(", ")}",
     "A request names the listener, and each row of dots is an ending:",
     "  Abbot, {you_stem}... Jester {third_person_stem}... pan...    (Abbot, feed the Jester)",
     "  Abbot, {you_stem}... {me_stem}... pan...           (Abbot, feed me)",

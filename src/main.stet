@@ -1,6 +1,7 @@
 // Speaking Under the Crown. This is the only module that reads or prints.
 import cli
 import io
+import printf
 import ./game { Game }
 import ./layout
 
@@ -14,9 +15,10 @@ data Options {
 
 Options is cli.Cli { seed as "--seed N" }
 
+// The tutor quotes words back, and a stray arrow key would put an escape sequence in one.
 fn print_lines(lines: [Text]) {
   for line in lines {
-    for row in layout.wrap(line) { Console.print(row) }
+    for row in layout.wrap(line) { Console.print(printf.replace_control_chars(row)) }
   }
 
   Console.print("")

@@ -15,3 +15,21 @@ test "the game stops at quit, or when the input ends" with scenarios {
     expect cut_off.stdout.starts_with("SPEAKING UNDER THE CROWN\n")
   })
 }
+
+test "a seed repeats its day, and has to be in range" with scenarios {
+  with_program(() => {
+    input = "go garden\nlisten\nerrands\nhelp\nwords\nQueen, vel nel paneri\nquit\n"
+    first = run_command("--seed 7", input: input)
+    expect run_command("--seed 7", input: input) == first
+    expect run_command("--seed 8", input: input) != first
+    expect first.stdout.lines().all(line => line.char_count() <= 79)
+    expect run_command("--seed -1").exit_code == 2
+  })
+}
+
+test "a typed escape sequence isn't sent back to the terminal" with scenarios {
+  with_program(() => {
+    stdout = run_command("", input: "Queen, \u{1b}[Avel nel paneri\n").stdout
+    expect stdout.contains("[avel") and not stdout.contains("\u{1b}")
+  })
+}

@@ -2,5 +2,35 @@
 # Plays the built program, $PROGRAM. It runs in an empty folder.
 set -eu
 
-echo quit | "$PROGRAM" > out
-grep -q 'hang the crown' out
+expect_text() {
+  grep -qF -- "$1" out || { echo "expected '$1', but the game ended:"; tail -n 20 out; exit 1; }
+}
+
+# A whole day, won after one slip.
+"$PROGRAM" --seed 1 > out <<'LINES'
+Queen, vel nel paneri
+Dowager, vash Marshal kosh sofoth
+go scribe
+Scribe, vel nal lirari
+Scribe, vol nal lirari
+go falconer
+Falconer, vol Queen kel lirath
+go marshal
+Marshal, vosh Scribe kol dulori
+go abbot
+Abbot, vosh Falconer kol panoth
+go jester
+Jester, vosh Baker kosh duloth
+Jester, vosh Abbot kosh sofath
+LINES
+expect_text "The -el of 'vel' implied that the Scribe ranks level with you."
+expect_text "He makes you Baker to the Crown"
+expect_text "8 of 8 errands"
+
+# A great many lines, a huge line and bytes that aren't text all cost no time at court.
+{
+  yes look | head -n 100000
+  head -c 5000000 /dev/zero | tr '\0' x
+  printf ' vel nel paneri\n\377\376 a b c\nquit\n'
+} | "$PROGRAM" --seed 1 > out
+expect_text "0 of 8 errands by 8:00, with 0 slips"
