@@ -16,3 +16,27 @@
 5. I'm never punished for speaking correctly.
 6. I can win any day without a slip, just from what I overhear.
 7. A line that the game can't read costs me nothing.
+
+## Other rules
+- The grammar is the same every day. The five hints in src/lessons.stet give all of it.
+- A slip that puts someone above the King is a clue, and so is one about whether two other people
+  are friends. Any other slip that raises someone, or makes them the King's friend, is a promotion.
+  One that lowers them, or denies their friendship with the King, is an insult.
+- If an ending is wrong about both rank and closeness, a hearer takes up the rank. The tutor names
+  both.
+- Hearers believe a promotion or an insult. Its subject moves just above, level with or just below
+  the person they were compared with, and so passes anyone in between.
+- Hearers don't believe a clue. After one they speak of the Baker as their equal, and after two as
+  their better. A request gives each hearer at most one, and doubts never fade.
+- A courtier who already believes what a slip implies doesn't notice it. It still counts as a slip.
+- A faultless request that contradicts a hearer puts the people in it back in their true places, for
+  that hearer, at no cost.
+- A courtier obeys unless they noticed a slip in the request, or are sulking.
+- Only a courtier who hears an insult to themselves sulks. That lasts an hour and a half, or until
+  you have someone praise them to their face.
+- `fetch` brings a courtier in, and `dismiss` sends one out. Neither moves the King or the Baker.
+  Courtiers also wander while you listen or speak, except those whom you've just named.
+- An overheard ending that shows a mistaken belief is marked, so that you don't copy it.
+- An ending that doesn't exist, or a request to someone who isn't there, is never heard, and isn't a
+  slip.
+- When the input ends, the game stops with no closing scene. Nothing is saved.
