@@ -53,6 +53,7 @@ Proved:
   more than one clue.
 
 Only tested:
+- That everyone in the room does hear each request, and hears it once.
 - Which slips are insults, promotions and clues, and that each changes its hearers' speech.
 - That a day can be won without a slip, by a player who knows the grammar and reads only the screen.
 - That a line that can't be read costs nothing, and everything else: walking, errands and endings.

@@ -92,10 +92,12 @@ pub fn Court.voice(self, request: Request) -> Sentence {
   inflect(@mind(request.speaker).view, request)
 }
 
-// Whoever was out of earshot has the same beliefs, doubts and mood as before.
+// Whoever was in another room has the same beliefs, doubts and mood as before. This doesn't call
+// `is_in_earshot`, so that a mistake there would break the proof.
 pub spec fn spares_the_absent(before: Court, after: Court) -> Bool {
   every person: Person {
-    before.is_in_earshot(person) or after.mind(person) == before.mind(person)
+    (person != :king and before.room_of(person) == before.room_of(:king))
+      or after.mind(person) == before.mind(person)
   }
 }
 
