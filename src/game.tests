@@ -240,3 +240,101 @@ test "the tutor says what's wrong with a line that isn't a sentence" {
   expect game.reply("Queen, vel nel pan").ends_with("'pan' needs an ending.")
   expect game.reply("Queen, vex nel paneri").contains("The -ex of 'vex' means nothing. A pronoun")
 }
+
+// Quits, and returns whether the closing scene gives these courtiers this order of the court.
+fn Game.ends_with_belief(take self, believers: Str, order: Str) -> Bool {
+  @reply("quit").contains("{believers} will go to bed believing:\n  {order}\n")
+}
+
+fn Game.has_no_clues(self) -> Bool { Person.all.all(person => @court.mind(person).doubts == 0) }
+
+test "a slip that would put someone above the King is a clue, whoever they're compared with" {
+  (line, quoted, subject) = each(
+    ("Dowager, vash Marshal kosh sofath", "'sofath'", "Marshal"),
+    ("Dowager, vash Marshal kosh sofeth", "'sofeth'", "Marshal"),
+    ("Queen, vel Abbot kosh panath", "'panath'", "Abbot"),
+    ("Dowager, vash Marshal kash sofath", "'kash' and 'sofath'", "Marshal"),
+  )
+  var game = Game.new(1)
+  expect game.respond(line)[1..3] == [
+    "The Dowager and the Queen take {quoted} as a clue. What king looks up to the {subject}?",
+    "The Dowager and the Queen notice the flour on your cuffs.",
+  ]
+  expect game.errands.all(errand => not errand.is_done)
+
+  look = game.reply("look")
+  expect look.contains("The Dowager has 1 of the 3 clues")
+  expect look.contains("The Queen has 1 of the 3 clues")
+  expect game.ends_with_belief(
+    "The Dowager",
+    "Dowager = Baker > King = Queen > Marshal > Abbot > Falconer = Jester > Scribe",
+  )
+  expect game.ends_with_belief(
+    "The Queen",
+    "Dowager > King = Queen = Baker > Marshal > Abbot > Falconer = Jester > Scribe",
+  )
+}
+
+test "the tutor says what an ending implied, even if nobody believed it" {
+  var game = Game.new(1)
+  expect game.reply("Dowager, vash Marshal kosh sofath")
+    .contains("The -ath of 'sofath' implied that the Marshal ranks above the Dowager.")
+}
+
+test "raising someone to the King's level is a promotion" {
+  var game = Game.new(1)
+  expect game.respond("Queen, vel Abbot kosh paneth")[1]
+    == "The Dowager and the Queen take 'paneth' as a promotion for the Abbot."
+  expect game.has_no_clues()
+  expect game.ends_with_belief(
+    "The Dowager and the Queen",
+    "Dowager > King = Queen = Abbot > Marshal > Falconer = Jester > Scribe > Baker",
+  )
+}
+
+test "an earlier insult in the request can make an ending a mere promotion" {
+  var game = Game.new(1)
+  expect game.respond("Dowager, vesh Marshal kosh sofeth")[1..3] == [
+    "The Dowager and the Queen take 'vesh' as an insult to the rank of the Dowager.",
+    "The Dowager and the Queen take 'sofeth' as a promotion for the Marshal.",
+  ]
+  expect game.has_no_clues()
+  expect game.ends_with_belief(
+    "The Dowager and the Queen",
+    "King = Dowager = Queen = Marshal > Abbot > Falconer = Jester > Scribe > Baker",
+  )
+}
+
+test "an earlier promotion in the request can make an ending a clue" {
+  var game = Game.new(1)
+  _ = game.respond("go falconer")
+  hearers = "The Falconer, the Marshal and the Scribe"
+  expect game.respond("Falconer, vel Scribe kol panath")[1..3] == [
+    "{hearers} take 'vel' as a promotion for the Falconer.",
+    "{hearers} take 'panath' as a clue. What king looks up to the Scribe?",
+  ]
+  expect game.ends_with_belief(
+    "The Marshal",
+    "Dowager > King = Queen = Falconer > Marshal = Baker > Abbot > Jester > Scribe",
+  )
+}
+
+test "one ending can be a clue to some hearers and a promotion to others" {
+  var game = Game.new(1)
+  _ = game.respond("go falconer")
+  expect game.reply("Falconer, vel nal panari").contains("The Queen comes in.")
+  expect game.respond("Falconer, vol Scribe kol panath")[1..3] == [
+    "The Queen takes 'panath' as a promotion for the Scribe.",
+    "The Falconer, the Marshal and the Scribe take 'panath' as a clue. "
+      + "What king looks up to the Scribe?",
+  ]
+  expect game.court.mind(:queen).doubts == 0
+  expect game.ends_with_belief(
+    "The Marshal",
+    "Dowager > King = Queen = Falconer > Marshal = Baker > Abbot > Jester > Scribe",
+  )
+  expect game.ends_with_belief(
+    "The Queen",
+    "Dowager > King = Queen > Marshal > Abbot > Scribe > Falconer = Jester > Baker",
+  )
+}
