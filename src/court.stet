@@ -1,7 +1,7 @@
 // The palace: the true order of the court, where everyone is, and what each of them believes.
 import random { Rng }
 import ./grammar { Request, Sentence, inflect, is_grammatical }
-import ./minds { Impression, Mind, Reaction }
+import ./minds { Impression, Mind, Reaction, has_no_usurper, is_loyal }
 import ./people { Person, head_count, officers }
 import ./views { View }
 
@@ -23,14 +23,21 @@ pub type Court {
   minds: [Mind; head_count],
   rooms: [Room; head_count],
 }
+  // Until a courtier unmasks the player, they never believe that anyone outranks the King but the
+  // Dowager or the Baker.
+  claim has_no_usurper(@truth) and every mind in @minds { is_loyal(mind, @truth) }
 
 // Everyone starts the day believing the truth.
 pub fn Court.new(truth: View, rooms: [Room; head_count]) -> Court {
+  proved require has_no_usurper(truth)
+
   Court { truth, minds: [Mind.new(truth); head_count], rooms }
 }
 
 // The royal family and the Baker stand the same every day, which gives the player a foothold.
 fn deal_truth(edit rng: Rng) -> View {
+  claim has_no_usurper(result)
+
   var truth = View.new()
   truth.set_rank(:dowager, 6 * rung)
   truth.set_rank(:king, 5 * rung)

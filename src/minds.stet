@@ -24,6 +24,18 @@ pub fn Mind.forgive(edit self) { @sulks_until = 0 }
 
 pub fn Mind.is_sure(self) -> Bool { @doubts >= certainty }
 
+// The Dowager outranks the King, and the Baker may if he's suspected. Nobody else does.
+pub spec fn has_no_usurper(view: View) -> Bool {
+  every person: Person {
+    person is :dowager | :baker or view.rank(person) <= view.rank(:king)
+  }
+}
+
+// Until they're sure of the swap, a courtier leaves the King in his true place, and unusurped.
+pub spec fn is_loyal(mind: Mind, truth: View) -> Bool {
+  mind.is_sure() or (has_no_usurper(mind.view) and mind.view.rank(:king) == truth.rank(:king))
+}
+
 pub type Reading = insult | promotion | clue
 
 // How a courtier took the ending of one word.
@@ -123,6 +135,9 @@ pub fn Mind.hear(
 
   // One request can't give the game away.
   claim @doubts <= old @doubts + 1
+
+  // Nothing that's said can talk a courtier into a usurper.
+  claim if has_no_usurper(truth) and is_loyal(old self, truth) { is_loyal(self, truth) }
 
   if words_at_fault(truth, sentence).is_empty() {
     if words_at_fault(@view, sentence).is_empty() { return :unremarkable }

@@ -1,5 +1,6 @@
 import ./grammar { inflect }
 import ./samples { feed, sample_view, sentence_of }
+import ./views { Tie }
 import ./words
 
 fn Mind.hear_line(edit self, owner: Person, line: Str) -> Impression {
@@ -65,4 +66,39 @@ test "with each clue the Baker rises, until the hats are seen through" {
     "King, val Baker kash panoth.",
     "King, vosh Baker kal panath.",
   ]
+}
+
+// The King's requests to a few people about a few people, so that they often build on each other.
+type Listener = Person where it is :dowager | :queen | :abbot
+type Object = Person where it is :king | :dowager | :queen | :abbot | :jester | :baker
+data Blurt { listener: Listener, object: Object, endings: [Tie; 3] } where listener != object
+
+test "an ending about rank is a clue just when it would put its subject above the King" (
+  owner: Listener,
+  blurts: List<Blurt>,
+) {
+  var mind = Mind.new(sample_view())
+  for blurt in blurts {
+    [you, object, verb] = blurt.endings
+    said = Sentence { request: feed(:king, blurt.listener, blurt.object), you, object, verb }
+    var believed = copy mind.view
+    :noticed(reactions) = mind.hear(owner, sample_view(), said, turn: 0) else continue
+    if mind.is_sure() { break }
+
+    for reaction in reactions {
+      Implication { person, relation: :rank(standing), other } = reaction.implication else continue
+      is_too_high = match (standing, believed.tie(other, :king).standing) {
+        (:above, :above | :level) | (:level, :above) => true
+        else => false
+      }
+
+      expect (reaction.reading == :clue) == is_too_high
+      if not is_too_high { believed.place(person, standing, other) }
+    }
+
+    // A clue moves the Baker, and nobody else.
+    for person in Person.all.filter(person => person != :baker) {
+      expect mind.view.rank(person) == believed.rank(person)
+    }
+  }
 }
