@@ -16,12 +16,19 @@
 5. I'm never punished for speaking correctly.
 6. I can win any day without a slip, just from what I overhear.
 7. A line that the game can't read costs me nothing.
+8. Until a courtier unmasks me, they never believe that anyone outranks the King but the Dowager or
+   the Baker, whatever I say.
 
 ## Other rules
 - The grammar is the same every day. The five hints in src/lessons.stet give all of it.
-- A slip that puts someone above the King is a clue, and so is one about whether two other people
-  are friends. Any other slip that raises someone, or makes them the King's friend, is a promotion.
-  One that lowers them, or denies their friendship with the King, is an insult.
+- A slip is a clue if believing it would put its subject above the King: that is, above someone who
+  is at least level with him, or level with someone who is above him. Each hearer goes by their own
+  beliefs, after taking in the earlier endings of the same request.
+- A slip about whether two other people are friends is a clue too. Any other slip that raises
+  someone, even to the King's level, or makes them his friend, is a promotion. One that lowers them,
+  or denies their friendship with the King, is an insult.
+- Whether a hearer notices an ending, and whether "level" raises or lowers its subject, go by what
+  they believed before the request began.
 - If an ending is wrong about both rank and closeness, a hearer takes up the rank. The tutor names
   both.
 - Hearers believe a promotion or an insult. Its subject moves just above, level with or just below

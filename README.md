@@ -51,6 +51,8 @@ Proved:
   and afterward agrees with it.
 - A courtier who still believes the truth notices any faulty request. No request gives a courtier
   more than one clue.
+- Until a courtier unmasks you, they never believe that anyone outranks the King but the Dowager or
+  the Baker, whatever you say.
 
 Only tested:
 - That everyone in the room does hear each request, and hears it once.

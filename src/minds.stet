@@ -41,15 +41,25 @@ pub type Reading = insult | promotion | clue
 // How a courtier took the ending of one word.
 pub data Reaction { slot: Slot, reading: Reading, implication: Implication }
 
+// Tries out the belief, to see where its subject would end up.
+fn Mind.would_put_above_king(self, implication: Implication) -> Bool {
+  if implication.relation is :bond(_) { return false }
+  var credulous = copy self
+  credulous.believe(implication)
+  credulous.view.tie(implication.person, :king).standing == :above
+}
+
 // A king can raise or lower anyone, and favor or snub them. But he would never put anyone above
-// himself, or forget who else is friends with whom.
-fn Mind.reading_of(self, implication: Implication) -> Reading {
+// himself, or forget who else is friends with whom. The courtier has taken in the request's earlier
+// endings by now, so it takes `before`, their view when it began, to tell a rise from a fall.
+fn Mind.reading_of(self, implication: Implication, before: View) -> Reading {
+  if @would_put_above_king(implication) { return :clue }
   is_about_king = implication.other == :king
   match implication.relation {
-    :rank(:above) => if is_about_king { :clue } else { :promotion }
+    :rank(:above) => :promotion
     :rank(:below) => :insult
     :rank(:level) => {
-      believed = @view.tie(implication.person, implication.other).standing
+      believed = before.tie(implication.person, implication.other).standing
       if believed == :below { :promotion } else { :insult }
     }
     :bond(:close) => if is_about_king { :promotion } else { :clue }
@@ -59,7 +69,7 @@ fn Mind.reading_of(self, implication: Implication) -> Reading {
 
 // A slip passes unnoticed if the courtier already believes it. If it's wrong about both rank and
 // closeness, rank is what they notice.
-fn Mind.notice(self, truth: View, sentence: Sentence, slot: Slot) -> Reaction? {
+fn Mind.notice(self, truth: View, sentence: Sentence, slot: Slot) -> Implication? {
   spec said = sentence.ending(slot)
   claim if said == expected_ending(truth, sentence.request, slot) { result is none }
   claim if said == expected_ending(@view, sentence.request, slot) { result is none }
@@ -67,9 +77,7 @@ fn Mind.notice(self, truth: View, sentence: Sentence, slot: Slot) -> Reaction? {
     result is not none
   }
 
-  untrue = falsehoods(truth, sentence, slot)
-  implication = try untrue.first_where(each => not each.holds_in(@view))
-  Reaction { slot, reading: @reading_of(implication), implication }
+  falsehoods(truth, sentence, slot).first_where(each => not each.holds_in(@view))
 }
 
 fn Mind.believe(edit self, implication: Implication) {
@@ -145,16 +153,18 @@ pub fn Mind.hear(
     return :corrected
   }
 
-  // Every word is judged by what the courtier believed before the sentence began.
-  reactions = Slot.all.filter_map(slot => @notice(truth, sentence, slot))
-  if reactions.is_empty() { return :unremarkable }
-  for reaction in reactions {
-    if reaction.reading != :clue { @believe(reaction.implication) }
-    if reaction.reading == :insult and reaction.implication.person == owner {
-      @sulks_until = turn + sulk_turns
-    }
+  // Which words are noticed depends on what the courtier believed before the sentence began.
+  before = copy self
+  var reactions = List<Reaction>()
+  for slot in Slot.all {
+    implication = before.notice(truth, sentence, slot) else continue
+    reading = @reading_of(implication, before.view)
+    if reading != :clue { @believe(implication) }
+    if reading == :insult and implication.person == owner { @sulks_until = turn + sulk_turns }
+    reactions.push(Reaction { slot, reading, implication })
   }
 
+  if reactions.is_empty() { return :unremarkable }
   if reactions.any(reaction => reaction.reading == :clue) { @grow_suspicious(owner, truth) }
   :noticed(reactions)
 }

@@ -27,6 +27,7 @@ test readings {
   "Abbot, vosh Jester kosh panath"  => [:insult, :promotion]
   "Abbot, vosh Jester kol panori"   => [:clue]
   "Abbot, vosh nosh paneth"         => [:clue, :promotion]
+  "Abbot, vesh nesh paneth"         => [:promotion, :promotion, :promotion]
   "Queen, vosh nel paneri"          => [:insult]
   "Dowager, vesh nosh panoth"       => [:insult]
 }
