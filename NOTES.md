@@ -1,12 +1,5 @@
 # Notes
 
-## Open questions
-- The spec doesn't say what makes an ending a slip once courtiers disagree about rank. Here a slip
-  is an ending that's untrue of the court as the real king left it, so there's always one right way
-  to say a request, whoever is listening.
-- Can a slip spread by gossip? Here it can't, since "a slip affects only those who heard it". A
-  courtier who heard one speaks differently, but that changes nobody else's mind.
-
 ## Rules that must always hold
 1. Every courtier speaks the same grammar, applied to the ranks and friendships that they believe in.
 2. My slip affects only those who heard it.
@@ -21,6 +14,10 @@
 
 ## Other rules
 - The grammar is the same every day. The five hints in src/lessons.stet give all of it.
+- A slip is an ending that's untrue of the court as the real king left it, so there's always one
+  right way to say a request, whoever is listening.
+- A slip never spreads by gossip. A courtier who heard one speaks differently, but that changes
+  nobody else's mind.
 - A slip is a clue if believing it would put its subject above the King: that is, above someone who
   is at least level with him, or level with someone who is above him. Each hearer goes by their own
   beliefs, after taking in the earlier endings of the same request.
@@ -32,7 +29,9 @@
 - If an ending is wrong about both rank and closeness, a hearer takes up the rank. The tutor names
   both.
 - Hearers believe a promotion or an insult. Its subject moves just above, level with or just below
-  the person they were compared with, and so passes anyone in between.
+  the person they were compared with, and so passes anyone in between. "Just" is always the same
+  small step, so whoever is put just above a person who is just below the King ends up level with
+  him.
 - Hearers don't believe a clue. After one they speak of the Baker as their equal, and after two as
   their better. A request gives each hearer at most one, and doubts never fade.
 - A courtier who already believes what a slip implies doesn't notice it. It still counts as a slip.
