@@ -31,7 +31,10 @@
 - Hearers believe a promotion or an insult. Its subject moves just above, level with or just below
   the person they were compared with, and so passes anyone in between. "Just" is always the same
   small step, so whoever is put just above a person who is just below the King ends up level with
-  him.
+  him. Nobody moves if an earlier ending of the request has already made it true.
+- If the verb would move its object from where the pronoun has just put them, the listener moves
+  instead, to a place that agrees with all three endings. That takes a request which gives the
+  hearer no clue, and doesn't contradict itself. Otherwise the later ending stands.
 - Hearers don't believe a clue. After one they speak of the Baker as their equal, and after two as
   their better. A request gives each hearer at most one, and doubts never fade.
 - A courtier who already believes what a slip implies doesn't notice it. It still counts as a slip.

@@ -116,6 +116,7 @@ pub fn Hearing.reactions(self) -> List<Reaction> {
 
 // The King says the sentence aloud. Returns what each courtier in the room made of it.
 pub fn Court.proclaim(edit self, sentence: Sentence, turn: Int) -> List<Hearing> {
+  require sentence.request.speaker == :king
   claim spares_the_absent(old self, self)
   claim @truth == old @truth and @rooms == old @rooms
 

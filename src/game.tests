@@ -338,3 +338,63 @@ test "one ending can be a clue to some hearers and a promotion to others" {
     "Dowager > King = Queen > Marshal > Abbot > Scribe > Falconer = Jester > Baker",
   )
 }
+
+test "a verb leaves its object where the pronoun put them, if it's true of them there" {
+  var game = Game.new(1)
+  _ = game.respond("go falconer")
+  hearers = "The Falconer, the Marshal and the Scribe"
+  expect game.respond("Falconer, vol Scribe kel panath")[1]
+    == "{hearers} take 'kel' and 'panath' as a promotion for the Scribe."
+  expect game.ends_with_belief(
+    hearers,
+    "Dowager > King = Queen = Scribe > Marshal > Abbot > Falconer = Jester > Baker",
+  )
+}
+
+test "to be put below someone who has just been promoted doesn't raise anyone" {
+  var game = Game.new(1)
+  _ = game.respond("go scribe")
+  hearers = "The Falconer, the Marshal and the Scribe"
+  expect game.respond("Scribe, vel Falconer kol panoth")[1..3] == [
+    "{hearers} take 'vel' as a promotion for the Scribe.",
+    "{hearers} take 'panoth' as an insult to the rank of the Falconer.",
+  ]
+  expect game.ends_with_belief(
+    hearers,
+    "Dowager > King = Queen = Scribe > Marshal > Abbot > Falconer = Jester > Baker",
+  )
+}
+
+test "the listener makes room for someone who is put between them and the King" {
+  var game = Game.new(1)
+  expect game.respond("Dowager, vosh Queen kol panath")[1..4] == [
+    "The Dowager and the Queen take 'vosh' as an insult to the rank of the Dowager.",
+    "The Dowager and the Queen take 'kol' as an insult to the rank of the Queen.",
+    "The Dowager and the Queen take 'panath' as a promotion for the Queen.",
+  ]
+  expect game.ends_with_belief(
+    "The Dowager and the Queen",
+    "King > Queen > Dowager > Marshal > Abbot > Falconer = Jester > Scribe > Baker",
+  )
+}
+
+test "a listener whom an earlier slip misplaced moves back, if two endings need it" {
+  var game = Game.new(1)
+  _ = game.respond("Queen, vol nal panari")
+  expect game.respond("Queen, vel Abbot kesh paneth")[1]
+    == "The Dowager and the Queen take 'kesh' and 'paneth' as a promotion for the Abbot."
+  expect game.ends_with_belief(
+    "The Dowager and the Queen",
+    "Dowager > King = Queen = Abbot > Marshal > Falconer = Jester > Scribe > Baker",
+  )
+}
+
+test "if a request contradicts itself, the later ending stands" {
+  var game = Game.new(1)
+  _ = game.respond("go falconer")
+  _ = game.respond("Falconer, vol Scribe kel paneth")
+  expect game.ends_with_belief(
+    "The Falconer, the Marshal and the Scribe",
+    "Dowager > King = Queen > Marshal > Abbot > Falconer = Jester = Scribe > Baker",
+  )
+}

@@ -1,8 +1,8 @@
 // What one courtier believes, and how the King's words change it.
-import ./grammar { Sentence, Slot, expected_ending, is_grammatical }
+import ./grammar { Request, Sentence, Slot, expected_ending, is_grammatical }
 import ./people { Person }
 import ./slips { Implication, falsehoods, words_at_fault }
-import ./views { Standing, View }
+import ./views { Standing, View, opposite }
 
 // A courtier who has found a clue in this many requests is sure of the swap.
 pub const certainty = 3
@@ -41,12 +41,12 @@ pub type Reading = insult | promotion | clue
 // How a courtier took the ending of one word.
 pub data Reaction { slot: Slot, reading: Reading, implication: Implication }
 
-// Tries out the belief, to see where its subject would end up.
 fn Mind.would_put_above_king(self, implication: Implication) -> Bool {
-  if implication.relation is :bond(_) { return false }
-  var credulous = copy self
-  credulous.believe(implication)
-  credulous.view.tie(implication.person, :king).standing == :above
+  match implication.relation {
+    :rank(:above) => @view.rank(implication.other) >= @view.rank(:king)
+    :rank(:level) => @view.rank(implication.other) > @view.rank(:king)
+    :rank(:below) | :bond(_) => false
+  }
 }
 
 // A king can raise or lower anyone, and favor or snub them. But he would never put anyone above
@@ -83,11 +83,25 @@ fn Mind.notice(self, truth: View, sentence: Sentence, slot: Slot) -> Implication
 fn Mind.believe(edit self, implication: Implication) {
   claim implication.holds_in(@view)
 
+  // An earlier ending may have made it so. To move its subject anyway could undo that ending.
+  if implication.holds_in(@view) { return }
   Implication { person, relation, other } = implication
   match relation {
     :rank(standing) => @view.place(person, standing, other)
     :bond(closeness) => @view.set_closeness(person, other, closeness)
   }
+}
+
+// The verb has moved its object away from where the pronoun put them. Unless the request
+// contradicts itself, it's the listener who was in the way, so the object goes back and the
+// listener moves.
+fn Mind.reconcile(edit self, sentence: Sentence) {
+  Request { listener, object, .. } = sentence.request
+  if object == :king { return }
+  var view = copy @view
+  view.place(object, sentence.object.standing, :king)
+  view.place(listener, opposite(sentence.verb.standing), object)
+  if view.tie(listener, :king).standing == sentence.you.standing { @view = view }
 }
 
 // A courtier who suspects the swap hedges, and speaks of the Baker first as an equal and then as a
@@ -129,6 +143,7 @@ pub fn Mind.hear(
   turn: Int,
 ) -> Impression {
   require owner != :king and owner != :baker
+  require sentence.request.speaker == :king
 
   // Correct speech is never punished, and leaves the courtier agreeing with it.
   claim if is_grammatical(truth, sentence) {
@@ -165,6 +180,11 @@ pub fn Mind.hear(
   }
 
   if reactions.is_empty() { return :unremarkable }
-  if reactions.any(reaction => reaction.reading == :clue) { @grow_suspicious(owner, truth) }
+  if reactions.any(reaction => reaction.reading == :clue) {
+    @grow_suspicious(owner, truth)
+  } else if reactions.any(reaction => not reaction.implication.holds_in(@view)) {
+    @reconcile(sentence)
+  }
+
   :noticed(reactions)
 }

@@ -94,7 +94,29 @@ test "an ending about rank is a clue just when it would put its subject above th
       }
 
       expect (reaction.reading == :clue) == is_too_high
-      if not is_too_high { believed.place(person, standing, other) }
+      if not is_too_high and believed.tie(person, other).standing != standing {
+        believed.place(person, standing, other)
+      }
+    }
+
+    // If the verb undid the pronoun, and the three endings agree, then they give the whole order.
+    is_undone = reactions.all(each => each.reading != :clue)
+      and reactions
+        .map(each => each.implication)
+        .any(each => each.relation is :rank(_) and not each.holds_in(believed))
+    if is_undone and blurt.object != :king {
+      king = believed.rank(:king)
+      depths: (Int, Int)? = match (you.standing, object.standing, verb.standing) {
+        (:level, :level, :level) => (0, 0)
+        (:below, :below, :level) => (1, 1)
+        (:below, :below, :above) => (2, 1)
+        else => none
+      }
+
+      if depths is some((listener_depth, object_depth)) {
+        believed.set_rank(blurt.listener, king - listener_depth)
+        believed.set_rank(blurt.object, king - object_depth)
+      }
     }
 
     // A clue moves the Baker, and nobody else.

@@ -2,6 +2,7 @@
 part of game
 
 fn Game.say(edit self, sentence: Sentence) -> List<Text> {
+  require sentence.request.speaker == :king
   claim spares_the_absent(old @court, @court)
 
   request = sentence.request
