@@ -65,6 +65,11 @@ pub spec fn is_grammatical(view: View, sentence: Sentence) -> Bool {
     and sentence.verb == view.tie(request.object, request.listener)
 }
 
+// Whether there could be a court in which all three endings are true.
+pub spec fn agrees_with_itself(sentence: Sentence) -> Bool {
+  any view: View { is_grammatical(view, sentence) }
+}
+
 // Returns the request as someone with this view would say it.
 pub fn inflect(view: View, request: Request) -> Sentence {
   claim result.request == request and is_grammatical(view, result)

@@ -1,7 +1,7 @@
 // What one courtier believes, and how the King's words change it.
-import ./grammar { Request, Sentence, Slot, expected_ending, is_grammatical }
+import ./grammar { Request, Sentence, Slot, expected_ending, is_grammatical, agrees_with_itself }
 import ./people { Person }
-import ./slips { Implication, falsehoods, words_at_fault }
+import ./slips { Implication, falsehoods, is_implied_by, words_at_fault }
 import ./views { Standing, View, opposite }
 
 // A courtier who has found a clue in this many requests is sure of the swap.
@@ -31,6 +31,13 @@ pub spec fn has_no_usurper(view: View) -> Bool {
   }
 }
 
+// Whether one of the King's pronouns looks up to anyone but the Dowager or the Baker.
+spec fn names_a_usurper(sentence: Sentence) -> Bool {
+  request = sentence.request
+  (sentence.you.standing == :above and request.listener is not :dowager | :baker)
+    or (sentence.object.standing == :above and request.object is not :king | :dowager | :baker)
+}
+
 // Until they're sure of the swap, a courtier leaves the King in his true place, and unusurped.
 pub spec fn is_loyal(mind: Mind, truth: View) -> Bool {
   mind.is_sure() or (has_no_usurper(mind.view) and mind.view.rank(:king) == truth.rank(:king))
@@ -40,6 +47,22 @@ pub type Reading = insult | promotion | clue
 
 // How a courtier took the ending of one word.
 pub data Reaction { slot: Slot, reading: Reading, implication: Implication }
+
+pub spec fn is_about_rank_of(implication: Implication, person: Person) -> Bool {
+  implication.relation is :rank(_) and (implication.person == person or implication.other == person)
+}
+
+// A promotion or an insult is believed, unless a later word gave the same person another rank.
+pub spec fn is_settled(reaction: Reaction, reactions: [Reaction], view: View) -> Bool {
+  reaction.reading == :clue or reaction.implication.holds_in(view) or any later in reactions {
+    Int(later.slot) > Int(reaction.slot)
+      and later.reading != :clue
+      and later.implication.person == reaction.implication.person
+      and later.implication.relation is :rank(_)
+      and reaction.implication.relation is :rank(_)
+      and later.implication != reaction.implication
+  }
+}
 
 fn Mind.would_put_above_king(self, implication: Implication) -> Bool {
   match implication.relation {
@@ -92,10 +115,75 @@ fn Mind.believe(edit self, implication: Implication) {
   }
 }
 
+// Whether the verb could move its object away from where the pronoun put them. A pronoun that looks
+// up isn't believed, and a verb that looks down can only take its object further below the King.
+spec fn can_collide(sentence: Sentence) -> Bool {
+  sentence.object.standing == :level
+    or (sentence.object.standing == :below and sentence.verb.standing != :below)
+}
+
+// Takes in the endings one by one, and returns what the courtier made of those that they noticed.
+fn Mind.react(
+  edit self,
+  owner: Person,
+  truth: View,
+  sentence: Sentence,
+  turn: Int,
+) -> List<Reaction> {
+  require sentence.request.speaker == :king
+  claim @doubts == old @doubts and @view.rank(:king) == (old @view).rank(:king)
+  claim if has_no_usurper(old @view) { has_no_usurper(@view) }
+  claim if old @view == truth and not is_grammatical(truth, sentence) { not result.is_empty() }
+  claim every reaction in result { is_implied_by(reaction.implication, sentence, reaction.slot) }
+  claim every reaction in result { is_settled(reaction, result, @view) }
+  claim if sentence.request.object != :king and not can_collide(sentence) {
+    every reaction in result {
+      reaction.reading == :clue or reaction.implication.holds_in(@view)
+    }
+  }
+
+  claim if has_no_usurper(old @view) and has_no_usurper(truth) and names_a_usurper(sentence) {
+    any reaction in result { reaction.reading == :clue }
+  }
+
+  // Which words are noticed depends on what the courtier believed before the sentence began.
+  before = copy self
+  var reactions = List<Reaction>()
+  for slot in Slot.all {
+    implication = before.notice(truth, sentence, slot) else continue
+    reading = @reading_of(implication, before.view)
+    if reading != :clue { @believe(implication) }
+    if reading == :insult and implication.person == owner { @sulks_until = turn + sulk_turns }
+    reactions.push(Reaction { slot, reading, implication })
+  }
+
+  reactions
+}
+
+spec fn ranks_agree(view: View, sentence: Sentence) -> Bool {
+  every slot: Slot {
+    sentence.ending(slot).standing == expected_ending(view, sentence.request, slot).standing
+  }
+}
+
 // The verb has moved its object away from where the pronoun put them. Unless the request
 // contradicts itself, it's the listener who was in the way, so the object goes back and the
 // listener moves.
 fn Mind.reconcile(edit self, sentence: Sentence) {
+  require sentence.request.speaker == :king
+  claim @view.rank(:king) == (old @view).rank(:king)
+  claim if has_no_usurper(old @view) and not names_a_usurper(sentence) { has_no_usurper(@view) }
+  claim every a: Person {
+    every b: Person { @view.are_close(a, b) == (old @view).are_close(a, b) }
+  }
+
+  claim @view == old @view or ranks_agree(@view, sentence)
+  claim if agrees_with_itself(sentence)
+      and sentence.request.object != :king
+      and can_collide(sentence) {
+    ranks_agree(@view, sentence)
+  }
+
   Request { listener, object, .. } = sentence.request
   if object == :king { return }
   var view = copy @view
@@ -162,23 +250,28 @@ pub fn Mind.hear(
   // Nothing that's said can talk a courtier into a usurper.
   claim if has_no_usurper(truth) and is_loyal(old self, truth) { is_loyal(self, truth) }
 
+  // The courtier ends up believing every promotion and insult in a request that could be true.
+  claim if result is :noticed(reactions)
+      and @doubts == old @doubts
+      and agrees_with_itself(sentence) {
+    every reaction in reactions { reaction.implication.holds_in(@view) }
+  }
+
+  // In any other request, only a later word can undo one, or a clue that moves the Baker.
+  claim if result is :noticed(reactions) and not @is_sure() {
+    every reaction in reactions {
+      is_settled(reaction, reactions, @view)
+        or (@doubts > old @doubts and is_about_rank_of(reaction.implication, :baker))
+    }
+  }
+
   if words_at_fault(truth, sentence).is_empty() {
     if words_at_fault(@view, sentence).is_empty() { return :unremarkable }
     @stand_corrected(truth, sentence)
     return :corrected
   }
 
-  // Which words are noticed depends on what the courtier believed before the sentence began.
-  before = copy self
-  var reactions = List<Reaction>()
-  for slot in Slot.all {
-    implication = before.notice(truth, sentence, slot) else continue
-    reading = @reading_of(implication, before.view)
-    if reading != :clue { @believe(implication) }
-    if reading == :insult and implication.person == owner { @sulks_until = turn + sulk_turns }
-    reactions.push(Reaction { slot, reading, implication })
-  }
-
+  reactions = @react(owner, truth, sentence, turn)
   if reactions.is_empty() { return :unremarkable }
   if reactions.any(reaction => reaction.reading == :clue) {
     @grow_suspicious(owner, truth)

@@ -28,6 +28,17 @@ pub fn Implication.holds_in(self, view: View) -> Bool {
   }
 }
 
+// Whether this is one half of the word's ending, whichever way round it puts the two people.
+pub spec fn is_implied_by(implication: Implication, sentence: Sentence, slot: Slot) -> Bool {
+  ending = sentence.ending(slot)
+  pair = sentence.request.pair(slot)
+  is_reversed = pair == (implication.other, implication.person)
+  (is_reversed or pair == (implication.person, implication.other)) and match implication.relation {
+    :rank(standing) => ending.standing == if is_reversed { opposite(standing) } else { standing }
+    :bond(closeness) => ending.closeness == closeness
+  }
+}
+
 // Returns what the word's ending declares about rank, and what it declares about closeness.
 fn declarations(sentence: Sentence, slot: Slot) -> (Implication, Implication) {
   claim every view: View {
@@ -54,6 +65,7 @@ pub fn falsehoods(truth: View, sentence: Sentence, slot: Slot) -> List<Implicati
   claim result.is_empty()
     == (sentence.ending(slot) == expected_ending(truth, sentence.request, slot))
   claim every implication in result { not implication.holds_in(truth) }
+  claim every implication in result { is_implied_by(implication, sentence, slot) }
 
   // Nothing is read into the ending: whoever would have used it believes all of these.
   claim every view: View {
