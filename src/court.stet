@@ -110,9 +110,7 @@ pub spec fn spares_the_absent(before: Court, after: Court) -> Bool {
 
 pub data Hearing { hearer: Person, impression: Impression }
 
-pub fn Hearing.reactions(self) -> List<Reaction> {
-  if @impression is :noticed(reactions) { reactions } else { [] }
-}
+pub fn Hearing.reactions(self) -> List<Reaction> { @impression.reactions() }
 
 // The King says the sentence aloud. Returns what each courtier in the room made of it.
 pub fn Court.proclaim(edit self, sentence: Sentence, turn: Int) -> List<Hearing> {

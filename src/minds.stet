@@ -1,6 +1,7 @@
 // What one courtier believes, and how the King's words change it.
 import ./grammar { Request, Sentence, Slot, expected_ending, is_grammatical, agrees_with_itself }
 import ./people { Person }
+import ./readings { due_reading, is_due, notices_rightly, stands_out }
 import ./slips { Implication, falsehoods, is_implied_by, words_at_fault }
 import ./views { Standing, View, opposite }
 
@@ -64,6 +65,16 @@ pub spec fn is_settled(reaction: Reaction, reactions: [Reaction], view: View) ->
   }
 }
 
+pub spec fn insults(person: Person, reactions: [Reaction]) -> Bool {
+  any reaction in reactions {
+    reaction.reading == :insult and reaction.implication.person == person
+  }
+}
+
+pub spec fn is_named(person: Person, sentence: Sentence) -> Bool {
+  person == sentence.request.listener or person == sentence.request.object
+}
+
 fn Mind.would_put_above_king(self, implication: Implication) -> Bool {
   match implication.relation {
     :rank(:above) => @view.rank(implication.other) >= @view.rank(:king)
@@ -122,19 +133,47 @@ spec fn can_collide(sentence: Sentence) -> Bool {
     or (sentence.object.standing == :below and sentence.verb.standing != :below)
 }
 
-// Takes in the endings one by one, and returns what the courtier made of those that they noticed.
-fn Mind.react(
-  edit self,
-  owner: Person,
-  truth: View,
-  sentence: Sentence,
-  turn: Int,
-) -> List<Reaction> {
+// Returns what the courtier makes of one word, if they notice it. Whether they do depends on
+// `before`, what they believed when the sentence began.
+fn Mind.take_in(edit self, before: Mind, truth: View, sentence: Sentence, slot: Slot) -> Reaction? {
   require sentence.request.speaker == :king
-  claim @doubts == old @doubts and @view.rank(:king) == (old @view).rank(:king)
+  claim (result is not none) == stands_out(truth, before.view, sentence, slot)
+  claim if result is some(reaction) {
+    reaction.slot == slot and is_due(truth, before.view, sentence, reaction)
+  }
+
+  claim if result is some(reaction) {
+    reaction.implication.person
+      == if slot == :you or sentence.request.object == :king {
+        sentence.request.listener
+      } else {
+        sentence.request.object
+      }
+  }
+
+  implication = try before.notice(truth, sentence, slot)
+  reading = @reading_of(implication, before.view)
+  if reading != :clue { @believe(implication) }
+  Reaction { slot, reading, implication }
+}
+
+// Takes in the endings one by one, and returns what the courtier made of those that they noticed.
+fn Mind.react(edit self, truth: View, sentence: Sentence) -> List<Reaction> {
+  require sentence.request.speaker == :king
+  claim @doubts == old @doubts and @sulks_until == old @sulks_until
+  claim @view.rank(:king) == (old @view).rank(:king)
   claim if has_no_usurper(old @view) { has_no_usurper(@view) }
   claim if old @view == truth and not is_grammatical(truth, sentence) { not result.is_empty() }
-  claim every reaction in result { is_implied_by(reaction.implication, sentence, reaction.slot) }
+  claim notices_rightly(truth, old @view, sentence, result)
+  claim every reaction in result {
+    reaction.reading == due_reading(truth, old @view, sentence, reaction)
+  }
+
+  claim every person: Person {
+    is_named(person, sentence) or @view.rank(person) == (old @view).rank(person)
+  }
+
+  claim if every reaction in result { reaction.reading == :clue } { @view == old @view }
   claim every reaction in result { is_settled(reaction, result, @view) }
   claim if sentence.request.object != :king and not can_collide(sentence) {
     every reaction in result {
@@ -146,18 +185,11 @@ fn Mind.react(
     any reaction in result { reaction.reading == :clue }
   }
 
-  // Which words are noticed depends on what the courtier believed before the sentence began.
   before = copy self
-  var reactions = List<Reaction>()
-  for slot in Slot.all {
-    implication = before.notice(truth, sentence, slot) else continue
-    reading = @reading_of(implication, before.view)
-    if reading != :clue { @believe(implication) }
-    if reading == :insult and implication.person == owner { @sulks_until = turn + sulk_turns }
-    reactions.push(Reaction { slot, reading, implication })
-  }
-
-  reactions
+  you = @take_in(before, truth, sentence, :you)
+  object = @take_in(before, truth, sentence, :object)
+  verb = @take_in(before, truth, sentence, :verb)
+  [you, object, verb].filter_map(reaction => reaction)
 }
 
 spec fn ranks_agree(view: View, sentence: Sentence) -> Bool {
@@ -172,6 +204,10 @@ spec fn ranks_agree(view: View, sentence: Sentence) -> Bool {
 fn Mind.reconcile(edit self, sentence: Sentence) {
   require sentence.request.speaker == :king
   claim @view.rank(:king) == (old @view).rank(:king)
+  claim every person: Person {
+    is_named(person, sentence) or @view.rank(person) == (old @view).rank(person)
+  }
+
   claim if has_no_usurper(old @view) and not names_a_usurper(sentence) { has_no_usurper(@view) }
   claim every a: Person {
     every b: Person { @view.are_close(a, b) == (old @view).are_close(a, b) }
@@ -222,6 +258,10 @@ pub type Impression =
   | corrected  // It was faultless, and contradicted something that they believed.
   | noticed(List<Reaction>)
 
+pub fn Impression.reactions(self) -> List<Reaction> {
+  if self is :noticed(reactions) { reactions } else { [] }
+}
+
 // `owner` is the courtier whose mind this is.
 pub fn Mind.hear(
   edit self,
@@ -250,6 +290,32 @@ pub fn Mind.hear(
   // Nothing that's said can talk a courtier into a usurper.
   claim if has_no_usurper(truth) and is_loyal(old self, truth) { is_loyal(self, truth) }
 
+  // Whatever they've heard before, they notice just the slips that they should, and take each as
+  // the rules say. It's a clue that brings doubt, and an insult to themselves that brings a sulk.
+  claim notices_rightly(truth, old @view, sentence, result.reactions())
+  claim every reaction in result.reactions() {
+    reaction.reading == due_reading(truth, old @view, sentence, reaction)
+  }
+
+  claim @doubts
+    == old @doubts + if result.reactions().any(each => each.reading == :clue) { 1 } else { 0 }
+  claim @sulks_until
+    == if insults(owner, result.reactions()) { turn + sulk_turns } else { old @sulks_until }
+
+  // A slip can't move a bystander. A clue isn't believed, and only brings the Baker up in the
+  // world.
+  claim if result is :noticed(reactions) and not @is_sure() {
+    every person: Person {
+      @view.rank(person) == (old @view).rank(person)
+        or (is_named(person, sentence) and reactions.any(each => each.reading != :clue))
+        or (person == :baker and @doubts > old @doubts)
+    }
+  }
+
+  claim if @doubts > old @doubts and not @is_sure() {
+    @view.rank(:baker) >= @view.rank(owner) + if @doubts == 1 { 0 } else { 1 }
+  }
+
   // The courtier ends up believing every promotion and insult in a request that could be true.
   claim if result is :noticed(reactions)
       and @doubts == old @doubts
@@ -271,8 +337,12 @@ pub fn Mind.hear(
     return :corrected
   }
 
-  reactions = @react(owner, truth, sentence, turn)
+  reactions = @react(truth, sentence)
   if reactions.is_empty() { return :unremarkable }
+  if reactions.any(each => each.reading == :insult and each.implication.person == owner) {
+    @sulks_until = turn + sulk_turns
+  }
+
   if reactions.any(reaction => reaction.reading == :clue) {
     @grow_suspicious(owner, truth)
   } else if reactions.any(reaction => not reaction.implication.holds_in(@view)) {
