@@ -1,7 +1,7 @@
 // The palace: the true order of the court, where everyone is, and what each of them believes.
 import random { Rng }
 import ./grammar { Request, Sentence, inflect, is_grammatical }
-import ./minds { Impression, Mind, Reaction, has_no_usurper, is_loyal }
+import ./minds { Impression, Mind, Reaction, has_no_usurper, is_loyal, is_no_more_upset }
 import ./people { Person, head_count, officers }
 import ./views { View }
 
@@ -78,7 +78,14 @@ pub fn Court.is_in_earshot(self, person: Person) -> Bool {
 }
 
 // Returns the courtiers who are in the room with the player.
-pub fn Court.company(self) -> List<Person> { Person.all.filter(person => @is_in_earshot(person)) }
+pub fn Court.company(self) -> List<Person> {
+  claim result == Person.all.filter(person => is_present(self, person))
+  claim every a in 0..result.size {
+    every b in 0..a { result[a] != result[b] }
+  }
+
+  Person.all.filter(person => @is_in_earshot(person))
+}
 
 pub fn Court.move(edit self, person: Person, room: Room) {
   require person != :baker and room != :bakehouse
@@ -99,13 +106,22 @@ pub fn Court.voice(self, request: Request) -> Sentence {
   inflect(@mind(request.speaker).view, request)
 }
 
-// Whoever was in another room has the same beliefs, doubts and mood as before. This doesn't call
-// `is_in_earshot`, so that a mistake there would break the proof.
+// Whether this is a courtier in the player's room. Claims use this and not `is_in_earshot`, so that
+// a mistake there would break their proofs.
+pub spec fn is_present(court: Court, person: Person) -> Bool {
+  person != :king and court.room_of(person) == court.room_of(:king)
+}
+
+// Whoever was in another room has the same beliefs, doubts and mood as before.
 pub spec fn spares_the_absent(before: Court, after: Court) -> Bool {
   every person: Person {
-    (person != :king and before.room_of(person) == before.room_of(:king))
-      or after.mind(person) == before.mind(person)
+    is_present(before, person) or after.mind(person) == before.mind(person)
   }
+}
+
+// Everyone has the same beliefs and doubts as before, and nobody has begun to sulk.
+pub spec fn upsets_nobody(before: Court, after: Court) -> Bool {
+  every person: Person { is_no_more_upset(before.mind(person), after.mind(person)) }
 }
 
 pub data Hearing { hearer: Person, impression: Impression }
@@ -116,10 +132,30 @@ pub fn Hearing.reactions(self) -> List<Reaction> { @impression.reactions() }
 pub fn Court.proclaim(edit self, sentence: Sentence, turn: Int) -> List<Hearing> {
   require sentence.request.speaker == :king
   claim spares_the_absent(old self, self)
+
+  // Everyone in the room hears it, and just once. The result reports each of them, and nobody else.
+  claim result.map(hearing => hearing.hearer)
+    == Person.all.filter(person => is_present(old self, person))
+  claim every hearing in result {
+    (@mind(hearing.hearer), hearing.impression)
+      == (old self).mind(hearing.hearer).after_hearing(hearing.hearer, @truth, sentence, turn)
+  }
+
   claim @truth == old @truth and @rooms == old @rooms
 
   var hearings = List<Hearing>()
-  for hearer in @company() {
+  company = @company()
+  for at, hearer in company {
+    invariant hearings.map(hearing => hearing.hearer) == company[..at]
+    invariant every person: Person {
+      company[..at].has(person) or @mind(person) == (old self).mind(person)
+    }
+
+    invariant every hearing in hearings {
+      (@mind(hearing.hearer), hearing.impression)
+        == (old self).mind(hearing.hearer).after_hearing(hearing.hearer, @truth, sentence, turn)
+    }
+
     impression = @minds[Int(hearer)].hear(hearer, @truth, sentence, turn)
     hearings.push(Hearing { hearer, impression })
   }

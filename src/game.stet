@@ -4,14 +4,14 @@ part requests
 import random { Rng }
 import ./chatter
 import ./commands { Command, Confusion, read_command }
-import ./court { Court, Room, open_rooms, spares_the_absent }
+import ./court { Court, Room, is_present, open_rooms, spares_the_absent, upsets_nobody }
 import ./day
 import ./endings { Ending }
 import ./errands { Errand, deal_errands }
 import ./grammar { Request, Sentence, Verb }
 import ./layout { capitalize, lines_of }
 import ./lessons
-import ./minds { certainty }
+import ./minds { certainty, is_no_more_upset }
 import ./narration
 import ./notebook { Note }
 import ./people { Person, mention_all }
@@ -66,6 +66,19 @@ pub fn Game.opening(self) -> List<Text> {
 pub fn Game.respond(edit self, line: Str) -> List<Text> {
   // Nothing that the player says changes the mind of a courtier who is out of the room.
   claim spares_the_absent(old @court, @court)
+
+  // Everyone in the room hears a request, and just once. All that can follow is the end of a sulk.
+  claim if read_command(line) returns :say(sentence)
+      and is_present(old @court, sentence.request.listener) {
+    every person: Person {
+      if is_present(old @court, person) {
+        is_no_more_upset(
+          (old @court).mind(person).after_hearing(person, old @court.truth, sentence, old @turn).0,
+          @court.mind(person),
+        )
+      }
+    }
+  }
 
   command = read_command(line) catch problem {
     return match problem {

@@ -25,6 +25,13 @@ pub fn Mind.forgive(edit self) { @sulks_until = 0 }
 
 pub fn Mind.is_sure(self) -> Bool { @doubts >= certainty }
 
+// The courtier has the same beliefs and doubts, and the same mood unless a sulk has been ended.
+pub spec fn is_no_more_upset(before: Mind, after: Mind) -> Bool {
+  after.view == before.view
+    and after.doubts == before.doubts
+    and (after.sulks_until == before.sulks_until or after.sulks_until == 0)
+}
+
 // The Dowager outranks the King, and the Baker may if he's suspected. Nobody else does.
 pub spec fn has_no_usurper(view: View) -> Bool {
   every person: Person {
@@ -350,4 +357,17 @@ pub fn Mind.hear(
   }
 
   :noticed(reactions)
+}
+
+// `Mind.hear` in a form that claims can call.
+pub fn Mind.after_hearing(
+  self,
+  owner: Person,
+  truth: View,
+  sentence: Sentence,
+  turn: Int,
+) -> (Mind, Impression) {
+  var mind = copy self
+  impression = mind.hear(owner, truth, sentence, turn)
+  (mind, impression)
 }

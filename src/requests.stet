@@ -4,6 +4,16 @@ part of game
 fn Game.say(edit self, sentence: Sentence) -> List<Text> {
   require sentence.request.speaker == :king
   claim spares_the_absent(old @court, @court)
+  claim if is_present(old @court, sentence.request.listener) {
+    every person: Person {
+      if is_present(old @court, person) {
+        is_no_more_upset(
+          (old @court).mind(person).after_hearing(person, old @court.truth, sentence, old @turn).0,
+          @court.mind(person),
+        )
+      }
+    }
+  }
 
   request = sentence.request
   listener = request.listener
@@ -49,7 +59,7 @@ fn Game.overhear_changes(edit self, before: Court) -> List<Text> {
 }
 
 fn Game.obey(edit self, request: Request) -> List<Text> {
-  claim spares_the_absent(old @court, @court)
+  claim spares_the_absent(old @court, @court) and upsets_nobody(old @court, @court)
 
   var lines: List<Text> = [
     story.deed(request.verb, capitalize(request.listener.mention()), request.object.mention()),
@@ -67,7 +77,7 @@ fn Game.obey(edit self, request: Request) -> List<Text> {
 
 // Three of the verbs give the player some control over who listens, and in what mood.
 fn Game.take_effect(edit self, verb: Verb, object: Person) -> List<Text> {
-  claim spares_the_absent(old @court, @court)
+  claim spares_the_absent(old @court, @court) and upsets_nobody(old @court, @court)
 
   is_here = @court.room_of(object) == @court.room_of(:king)
   match verb {
