@@ -1,9 +1,9 @@
 // Chooses what the courtiers talk about. How they say it is up to `Court.voice`.
 import random { Rng }
-import ./court { Court }
+import ./court { Court, is_present }
 import ./errands { Errand }
 import ./grammar { Request, Slot, Verb }
-import ./notebook { Note }
+import ./notebook { Note, is_faithful, overhear }
 import ./people { Person }
 
 // Courtiers don't fetch or dismiss each other, since nobody would move.
@@ -20,6 +20,8 @@ pub const breakfast_talk: List<Request> = [
 
 // Returns a request for each speaker, listener and object that the player could now overhear.
 fn possible_talk(court: Court, edit rng: Rng) -> List<Request> {
+  claim every request in result { is_present(court, request.speaker) }
+
   var requests = List<Request>()
   company = court.company()
   listeners = company + [Person.king]
@@ -38,10 +40,10 @@ fn possible_talk(court: Court, edit rng: Rng) -> List<Request> {
 
 // Picks one at random, and prefers talk among the courtiers to a petition to the King.
 fn pick(requests: [Request], edit rng: Rng) -> Request? {
+  claim if result is some(request) { requests.has(request) }
+
   rng.choice(requests.filter(request => request.listener != :king)) else rng.choice(requests)
 }
-
-pub fn overhear(court: Court, request: Request) -> Note { Note(court.truth, court.voice(request)) }
 
 // Returns the pairs of people that the unfinished errands depend on, and that no note reveals.
 fn open_questions(errands: [Errand], notes: [Note]) -> List<(Person, Person)> {
@@ -56,9 +58,18 @@ const lines_per_turn = 3
 // Returns a quarter of an hour's talk, or nothing if the player is alone. The first line shows off
 // a mistaken belief, and the others help with the errands, as far as those present can.
 pub fn conversation(court: Court, errands: [Errand], notes: [Note], edit rng: Rng) -> List<Note> {
+  claim every note in result {
+    is_present(court, note.sentence.request.speaker) and is_faithful(note, court)
+  }
+
   var heard = List<Note>(), unsaid = possible_talk(court, edit rng)
   var questions = open_questions(errands, notes)
   for line in 0..lines_per_turn {
+    invariant every request in unsaid { is_present(court, request.speaker) }
+    invariant every note in heard {
+      is_present(court, note.sentence.request.speaker) and is_faithful(note, court)
+    }
+
     telling = unsaid.filter(request => {
       note = overhear(court, request)
       if line == 0 {
@@ -82,6 +93,10 @@ const lines_after_a_slip = 2
 
 // Returns a line or two that the courtiers wouldn't have said that way before the King spoke.
 pub fn changed_talk(before: Court, after: Court, edit rng: Rng) -> List<Note> {
+  claim every note in result {
+    is_present(after, note.sentence.request.speaker) and is_faithful(note, after)
+  }
+
   var heard = List<Note>()
   var changed =
     possible_talk(after, edit rng).filter(each => before.voice(each) != after.voice(each))

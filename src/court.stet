@@ -136,6 +136,12 @@ pub fn Court.proclaim(edit self, sentence: Sentence, turn: Int) -> List<Hearing>
   // Everyone in the room hears it, and just once. The result reports each of them, and nobody else.
   claim result.map(hearing => hearing.hearer)
     == Person.all.filter(person => is_present(old self, person))
+  claim every person: Person {
+    if is_present(old self, person) {
+      @mind(person) == (old self).mind(person).after_hearing(person, @truth, sentence, turn).0
+    }
+  }
+
   claim every hearing in result {
     (@mind(hearing.hearer), hearing.impression)
       == (old self).mind(hearing.hearer).after_hearing(hearing.hearer, @truth, sentence, turn)

@@ -13,7 +13,7 @@ import ./layout { capitalize, lines_of }
 import ./lessons
 import ./minds { certainty, is_no_more_upset }
 import ./narration
-import ./notebook { Note }
+import ./notebook { Note, is_faithful, overhear }
 import ./people { Person, mention_all }
 import ./slips { words_at_fault }
 import ./story
@@ -33,9 +33,11 @@ pub type Game {
 
 // The same seed and the same lines always give the same day.
 pub fn Game.new(seed: u32) -> Game {
+  claim every note in result.notes { is_faithful(note, result.court) }
+
   var rng = random.new(seed)
   court = Court.deal(edit rng)
-  notes = chatter.breakfast_talk.map(request => chatter.overhear(court, request))
+  notes = chatter.breakfast_talk.map(request => overhear(court, request))
   Game { seed, court, errands: deal_errands(edit rng), notes }
 }
 
@@ -63,6 +65,15 @@ pub fn Game.opening(self) -> List<Text> {
     + ["", @status()]
 }
 
+// The notebook has only grown. Each new note is from a courtier who was there when the turn began,
+// and shows the beliefs that they ended it with.
+spec fn overhears_faithfully(before: Game, after: Game) -> Bool {
+  before.notes.is_prefix_of(after.notes) and every at in before.notes.size..after.notes.size {
+    is_present(before.court, after.notes[at].sentence.request.speaker)
+      and is_faithful(after.notes[at], after.court)
+  }
+}
+
 pub fn Game.respond(edit self, line: Str) -> List<Text> {
   // Nothing that the player says changes the mind of a courtier who is out of the room.
   claim spares_the_absent(old @court, @court)
@@ -79,6 +90,9 @@ pub fn Game.respond(edit self, line: Str) -> List<Text> {
       }
     }
   }
+
+  // Whatever is overheard comes from a courtier who was in the room, by their own beliefs.
+  claim overhears_faithfully(old self, self)
 
   command = read_command(line) catch problem {
     return match problem {
@@ -172,6 +186,8 @@ fn Game.listen(edit self) -> List<Text> {
 
 // Ends a turn that the player spent in one room. Meanwhile, a courtier may wander.
 fn Game.pass_time(edit self, staying: [Person]) -> List<Text> {
+  claim every person: Person { @court.mind(person) == (old @court).mind(person) }
+
   var rng = @dice(:wandering)
   @turn += 1
   person = Person.all[rng.below(Person.all.size)]

@@ -1,15 +1,28 @@
 // The tutor's record of all that the player has overheard.
-import ./grammar { Sentence, Slot }
+import ./court { Court }
+import ./grammar { Request, Sentence, Slot, expected_ending, is_grammatical }
 import ./people { Person }
 import ./slips { words_at_fault }
-import ./views { View }
 import ./words
 
 // `untrue` has the words whose endings show a mistaken belief, which the player shouldn't copy.
-pub data Note { sentence: Sentence, untrue: List<Slot> }
+pub type Note { pub readonly sentence: Sentence, pub readonly untrue: List<Slot> }
 
-pub fn Note.new(truth: View, sentence: Sentence) -> Note {
-  Note { sentence, untrue: words_at_fault(truth, sentence) }
+// The speaker chose each ending by their own beliefs, and just the untrue ones are marked.
+pub spec fn is_faithful(note: Note, court: Court) -> Bool {
+  request = note.sentence.request
+  is_grammatical(court.mind(request.speaker).view, note.sentence) and every slot: Slot {
+    note.untrue.has(slot)
+      == (note.sentence.ending(slot) != expected_ending(court.truth, request, slot))
+  }
+}
+
+// This is the only way to make a note, so nothing else can put words in a courtier's mouth.
+pub fn overhear(court: Court, request: Request) -> Note {
+  claim result.sentence.request == request and is_faithful(result, court)
+
+  sentence = court.voice(request)
+  Note { sentence, untrue: words_at_fault(court.truth, sentence) }
 }
 
 pub fn Note.involves(self, person: Person) -> Bool {

@@ -4,6 +4,7 @@ part of game
 fn Game.say(edit self, sentence: Sentence) -> List<Text> {
   require sentence.request.speaker == :king
   claim spares_the_absent(old @court, @court)
+  claim overhears_faithfully(old self, self)
   claim if is_present(old @court, sentence.request.listener) {
     every person: Person {
       if is_present(old @court, person) {
