@@ -1,7 +1,9 @@
 // The palace: the true order of the court, where everyone is, and what each of them believes.
 import random { Rng }
 import ./grammar { Request, Sentence, inflect, is_grammatical }
-import ./minds { Impression, Mind, Reaction, has_no_usurper, is_loyal, is_no_more_upset }
+import ./minds {
+  Impression, Mind, Reaction, has_no_usurper, is_loyal, is_no_more_upset, is_no_worse,
+}
 import ./people { Person, head_count, officers }
 import ./views { View }
 
@@ -145,6 +147,13 @@ pub fn Court.proclaim(edit self, sentence: Sentence, turn: Int) -> List<Hearing>
   claim every hearing in result {
     (@mind(hearing.hearer), hearing.impression)
       == (old self).mind(hearing.hearer).after_hearing(hearing.hearer, @truth, sentence, turn)
+  }
+
+  claim if is_grammatical(@truth, sentence) {
+    (every hearing in result { hearing.impression is not :noticed(_) }) and every person: Person {
+      is_no_worse((old self).mind(person), @mind(person), @truth)
+        and @mind(person).sulks_until == (old self).mind(person).sulks_until
+    }
   }
 
   claim @truth == old @truth and @rooms == old @rooms

@@ -1,5 +1,5 @@
 // One day at court. Each line that the player types gets some lines in reply.
-part requests
+part promises, requests
 
 import random { Rng }
 import ./chatter
@@ -8,10 +8,10 @@ import ./court { Court, Room, is_present, open_rooms, spares_the_absent, upsets_
 import ./day
 import ./endings { Ending }
 import ./errands { Errand, deal_errands }
-import ./grammar { Request, Sentence, Verb }
+import ./grammar { Request, Sentence, Verb, is_grammatical }
 import ./layout { capitalize, lines_of }
 import ./lessons
-import ./minds { certainty, is_no_more_upset }
+import ./minds { certainty, is_no_more_upset, is_no_worse }
 import ./narration
 import ./notebook { Note, is_faithful, overhear }
 import ./people { Person, mention_all }
@@ -65,15 +65,6 @@ pub fn Game.opening(self) -> List<Text> {
     + ["", @status()]
 }
 
-// The notebook has only grown. Each new note is from a courtier who was there when the turn began,
-// and shows the beliefs that they ended it with.
-spec fn overhears_faithfully(before: Game, after: Game) -> Bool {
-  before.notes.is_prefix_of(after.notes) and every at in before.notes.size..after.notes.size {
-    is_present(before.court, after.notes[at].sentence.request.speaker)
-      and is_faithful(after.notes[at], after.court)
-  }
-}
-
 pub fn Game.respond(edit self, line: Str) -> List<Text> {
   // Nothing that the player says changes the mind of a courtier who is out of the room.
   claim spares_the_absent(old @court, @court)
@@ -93,6 +84,20 @@ pub fn Game.respond(edit self, line: Str) -> List<Text> {
 
   // Whatever is overheard comes from a courtier who was in the room, by their own beliefs.
   claim overhears_faithfully(old self, self)
+
+  // A correct request is never punished, and a listener who is here and not sulking carries it out.
+  claim if read_command(line) returns :say(sentence)
+      and is_grammatical(old @court.truth, sentence) {
+    goes_unpunished(old self, self)
+      and if is_willing(old self, sentence.request.listener) {
+        ticks_off(sentence.request, old @errands, @errands)
+      } else {
+        @errands == old @errands
+      }
+  }
+
+  // What's correct stays the same all day.
+  claim @court.truth == old @court.truth
 
   command = read_command(line) catch problem {
     return match problem {

@@ -32,6 +32,19 @@ pub spec fn is_no_more_upset(before: Mind, after: Mind) -> Bool {
     and (after.sulks_until == before.sulks_until or after.sulks_until == 0)
 }
 
+// The courtier has no new doubt or sulk, and any belief that has changed is now true.
+pub spec fn is_no_worse(before: Mind, after: Mind, truth: View) -> Bool {
+  after.doubts == before.doubts
+    and (after.sulks_until == before.sulks_until or after.sulks_until == 0)
+    and every a: Person {
+      (after.view.rank(a) == before.view.rank(a) or after.view.rank(a) == truth.rank(a))
+        and every b: Person {
+          after.view.are_close(a, b) == before.view.are_close(a, b)
+            or after.view.are_close(a, b) == truth.are_close(a, b)
+        }
+    }
+}
+
 // The Dowager outranks the King, and the Baker may if he's suspected. Nobody else does.
 pub spec fn has_no_usurper(view: View) -> Bool {
   every person: Person {
@@ -286,6 +299,7 @@ pub fn Mind.hear(
       and is_grammatical(@view, sentence)
       and @doubts == old @doubts
       and @sulks_until == old @sulks_until
+      and is_no_worse(old self, self, truth)
   }
 
   // No slip gets past a courtier who knows the truth.

@@ -5,6 +5,15 @@ fn Game.say(edit self, sentence: Sentence) -> List<Text> {
   require sentence.request.speaker == :king
   claim spares_the_absent(old @court, @court)
   claim overhears_faithfully(old self, self)
+  claim if is_grammatical(old @court.truth, sentence) { goes_unpunished(old self, self) }
+  claim if is_grammatical(old @court.truth, sentence) {
+    if is_willing(old self, sentence.request.listener) {
+      ticks_off(sentence.request, old @errands, @errands)
+    } else {
+      @errands == old @errands
+    }
+  }
+
   claim if is_present(old @court, sentence.request.listener) {
     every person: Person {
       if is_present(old @court, person) {
@@ -61,6 +70,7 @@ fn Game.overhear_changes(edit self, before: Court) -> List<Text> {
 
 fn Game.obey(edit self, request: Request) -> List<Text> {
   claim spares_the_absent(old @court, @court) and upsets_nobody(old @court, @court)
+  claim ticks_off(request, old @errands, @errands)
 
   var lines: List<Text> = [
     story.deed(request.verb, capitalize(request.listener.mention()), request.object.mention()),

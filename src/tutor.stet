@@ -18,6 +18,8 @@ fn describe(implication: Implication) -> Text {
 
 // Returns a line for each ending at fault, which names it and says what it implied.
 pub fn name_faults(truth: View, sentence: Sentence) -> List<Text> {
+  claim result.size == words_at_fault(truth, sentence).size
+
   words_at_fault(truth, sentence).map(slot => {
     ending = words.spell_ending(slot, sentence.ending(slot))
     implied = falsehoods(truth, sentence, slot).map(each => describe(each)).join(", and that ")
