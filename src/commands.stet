@@ -35,6 +35,9 @@ fn read_destination(operands: [Text]) -> Command {
 }
 
 pub fn read_command(line: Str) -> Command {
+  // A crash would cost the player the whole day.
+  claim never panics
+
   typed = words.split(line).filter(word => word != "the" and word != "to")
   first = typed.first() else return :look
   operands = typed[1..]
@@ -64,6 +67,7 @@ test read_command {
 }
 
 expect read_command("go") fails :unknown_place
+expect read_command("go cellar") fails :unknown_place
 expect read_command("say Queen, vel nel paneri") == read_command("Queen, vel nel paneri")
 expect read_command("Quean, vel nel paneri") fails words.Misreading.unknown_person("quean")
 expect read_command("xyzzy") fails :unknown_command

@@ -96,6 +96,20 @@ pub fn Game.respond(edit self, line: Str) -> List<Text> {
       }
   }
 
+  // A line that can't be read costs nothing, and nor does a request to someone who isn't there.
+  claim if read_command(line) fails _ { identical(self, old self) }
+  claim if read_command(line) returns :say(sentence)
+      and not is_present(old @court, sentence.request.listener) {
+    identical(self, old self)
+  }
+
+  // Only a request can change anyone's mind, count as a slip or get an errand done.
+  claim if read_command(line) returns command and command is not :say(_) {
+    @faulty_sentences == old @faulty_sentences
+      and @errands == old @errands
+      and every person: Person { @court.mind(person) == (old @court).mind(person) }
+  }
+
   // What's correct stays the same all day.
   claim @court.truth == old @court.truth
 

@@ -5,6 +5,7 @@ fn Game.say(edit self, sentence: Sentence) -> List<Text> {
   require sentence.request.speaker == :king
   claim spares_the_absent(old @court, @court)
   claim overhears_faithfully(old self, self)
+  claim if not is_present(old @court, sentence.request.listener) { identical(self, old self) }
   claim if is_grammatical(old @court.truth, sentence) { goes_unpunished(old self, self) }
   claim if is_grammatical(old @court.truth, sentence) {
     if is_willing(old self, sentence.request.listener) {

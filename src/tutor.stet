@@ -43,6 +43,8 @@ const shapes = "'Abbot, v... Jester k... pan...' or 'Abbot, v... n... pan...'"
 
 // Says why a line can't be spoken.
 pub fn explain(misreading: Misreading) -> Text {
+  claim never panics
+
   match misreading {
     :wrong_shape => "A request goes {shapes}, with an ending for each row of dots."
     :unknown_person(word) => "Nobody at court is called '{word}'."

@@ -1,0 +1,86 @@
+// Lines that are a few keystrokes from a request, which random text never is.
+import ./game { Game }
+import ./layout
+
+type Key = Int where 0 <= it < 12
+type Place = Int where 0 <= it < 40
+type Typo = drop(Place) | double(Place) | strike(Place, Key) | cut(Place)
+
+fn mistype(line: Str, typos: [Typo]) -> Text {
+  keys = "aeolshkn é\t\u{1b}".char_list()
+  var chars = line.char_list()
+  for typo in typos {
+    if chars.is_empty() { break }
+    match typo {
+      :drop(place) => _ = chars.remove(place % chars.size)
+      :double(place) => chars.insert(place % chars.size, chars[place % chars.size])
+      :strike(place, key) => chars[place % chars.size] = keys[key]
+      :cut(place) => chars.truncate(place)
+    }
+  }
+
+  chars.map(char => "{char}").join("")
+}
+
+// The two shapes of a request, spelled out apart from the game's own reader.
+fn is_well_formed(line: Str) -> Bool {
+  names = ["dowager", "queen", "abbot", "falconer", "jester", "marshal", "scribe", "baker"]
+  pronoun_endings = ["al", "el", "ol", "ash", "esh", "osh"]
+  typed = line.lower_ascii()
+    .replace(",", " ")
+    .words()
+    .map(word => "{word}")
+    .filter(word => word != "the" and word != "to")
+  (listener, you, pronoun, stem, verb) = match typed {
+    [listener, you, me, verb] => (listener, you, me, "n", verb)
+    [listener, you, name, them, verb] if names.any(each => each == name) and name != listener =>
+      (listener, you, them, "k", verb)
+    else => return false
+  }
+
+  names.any(each => each == listener)
+    and pronoun_endings.any(ending => you == "v{ending}")
+    and pronoun_endings.any(ending => pronoun == "{stem}{ending}")
+    and ["ari", "eri", "ori", "ath", "eth", "oth"].any(ending => verb == "pan{ending}")
+}
+
+// Returns whether the line was heard.
+fn try_line(line: Str) -> Bool {
+  // By now there are slips, doubts, a sulk and a finished errand to lose.
+  var game = Game.new(1)
+  for earlier in ["Queen, vel nel paneri", "Queen, val nel paneri", "Queen, vol nel paneri"] {
+    _ = game.respond(earlier)
+  }
+
+  before = copy game
+  reply = game.respond(line).flat_map(each => layout.wrap(each))
+  is_heard = reply.any(row => row.starts_with("You say"))
+  expect not reply.is_empty()
+  expect (game == before) == not is_heard
+  is_heard
+}
+
+const requests: List<Text> = ["Queen, vel nel paneri", "Dowager, vash Abbot kosh panoth"]
+
+test "one typo costs nothing, unless it leaves a request" {
+  request = each(requests)
+  for at in 0..request.size {
+    place = Place(at)
+    typos = List.filled_by(12, key => Typo.strike(place, Key(key)))
+    for typo in typos + [Typo.drop(place), :double(place), :cut(place)] {
+      line = mistype(request, [typo])
+      expect try_line(line) == is_well_formed(line)
+    }
+  }
+}
+
+test "several typos cost nothing, unless they leave a request" (typos: List<Typo>) {
+  line = mistype(each(requests), typos)
+  expect try_line(line) == is_well_formed(line)
+}
+
+test "any text in place of a word costs nothing, and the reply can be printed" (word: Text) {
+  expect not try_line(
+    each("Queen, vel nel x{word}x", "Queen, vx{word} nel paneri", "x{word}x vel nel paneri")
+  )
+}
