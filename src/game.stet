@@ -110,6 +110,13 @@ pub fn Game.respond(edit self, line: Str) -> List<Text> {
       and every person: Person { @court.mind(person) == (old @court).mind(person) }
   }
 
+  // The tutor keeps every faulty request that was heard, whether or not anyone noticed.
+  claim if read_command(line) returns :say(sentence)
+      and is_present(old @court, sentence.request.listener)
+      and not is_grammatical(old @court.truth, sentence) {
+    @faulty_sentences == old @faulty_sentences + [sentence]
+  }
+
   // What's correct stays the same all day.
   claim @court.truth == old @court.truth
 

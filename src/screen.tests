@@ -39,6 +39,8 @@ type Day {
   beliefs: List<Belief>,
   company: List<Person> = [],
   turn: Int = 0,
+  review: List<Text> = [],  // What the `tutor` command should print.
+  slip_count: Int = 0,
 }
 
 // Types the line, and checks what's overheard against the beliefs that the model has now.
@@ -137,8 +139,17 @@ fn Day.blurt(edit self, edit rng: Rng) {
   expect reply.flat_map(row => read_report(row)).sorted() == report.sorted()
   expect reply.any(row => row.starts_with("In the stir")) == is_stirred
   expect reply.any(row => row.ends_with("pretends not to hear.")) == is_snubbed
-  expect reply.filter(row => row.starts_with("  The -"))
-    == words.filter(word => not @truth.agrees(word)).map(word => whisper(@truth, word))
+
+  whispers = words.filter(word => not @truth.agrees(word)).map(word => whisper(@truth, word))
+  expect reply.filter(row => row.starts_with("  The -")) == whispers
+  if not whispers.is_empty() {
+    right = speech(listener, @truth.words(:king, listener, verb, object))
+    @review += ["You said \"{speech(listener, words)}\""]
+      + whispers
+      + ["  The king would say \"{right}\""]
+    @slip_count += whispers.size
+  }
+
   expect reply.any(row => row.starts_with("You are unmasked."))
     == @beliefs.any(belief => belief.doubts == 3)
   if reply.find_where(row => row.contains("looks below the hat at last")) is some(at) {
@@ -161,8 +172,13 @@ test "the screen agrees with the model through a day of slips" (seed: u32) {
     }
   }
 
+  if not day.review.is_empty() {
+    expect day.game.respond("tutor").first_items(day.review.size + 1) == day.review + [""]
+  }
+
   // The closing scene gives each courtier's order of the court, unless it's the true one.
   reply = day.enter("quit")
+  expect reply.last() is some(score) and score.contains("with {day.slip_count} slip")
   for person in Person.all {
     line = reply.find_where(row => row.ends_with("believing:") and row.contains(person.title))
     shown = if line is some(at) {
