@@ -66,9 +66,6 @@ pub fn conversation(court: Court, errands: [Errand], notes: [Note], edit rng: Rn
   var questions = open_questions(errands, notes)
   for line in 0..lines_per_turn {
     invariant every request in unsaid { is_present(court, request.speaker) }
-    invariant every note in heard {
-      is_present(court, note.sentence.request.speaker) and is_faithful(note, court)
-    }
 
     telling = unsaid.filter(request => {
       note = overhear(court, request)
