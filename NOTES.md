@@ -1,5 +1,14 @@
 # Notes
 
+## Open questions
+- Should the screen say when a promotion or an insult doesn't last? A request can contradict itself.
+  With `--seed 1`, after `go falconer`, `Falconer, vol Scribe kel paneth` makes the Scribe level
+  with both the King and the Falconer, who is below him. For now both endings are reported, and the
+  later one stands. Likewise a clue has the last word on the Baker's rank.
+- May an insult raise its subject? In the same place, `Falconer, vel Marshal kosh paneri` is an
+  insult to the Marshal, who used to outrank the Falconer, yet it leaves both of them level with the
+  King. For now it may, since "level" goes by what the hearer believed before the request.
+
 ## Rules that must always hold
 1. Every courtier speaks the same grammar, applied to the ranks and friendships that they believe in.
 2. My slip affects only those who heard it.
@@ -11,6 +20,8 @@
 7. A line that the game can't read costs me nothing.
 8. Until a courtier unmasks me, they never believe that anyone outranks the King but the Dowager or
    the Baker, whatever I say.
+9. Everyone in the room hears my request. If its endings could all be true, and it gives a hearer no
+   clue, they end up believing every promotion and insult that the screen reports of them.
 
 ## Other rules
 - The grammar is the same every day. The five hints in src/lessons.stet give all of it.
@@ -36,7 +47,8 @@
   instead, to a place that agrees with all three endings. That takes a request which gives the
   hearer no clue, and doesn't contradict itself. Otherwise the later ending stands.
 - Hearers don't believe a clue. After one they speak of the Baker as their equal, and after two as
-  their better. A request gives each hearer at most one, and doubts never fade.
+  their better, even if the same request gave him a lower rank. A request gives each hearer at most
+  one, and doubts never fade.
 - A courtier who already believes what a slip implies doesn't notice it. It still counts as a slip.
 - A faultless request that contradicts a hearer puts the people in it back in their true places, for
   that hearer, at no cost.

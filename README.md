@@ -40,22 +40,46 @@ Walking, listening and speaking each take a quarter of an hour. Nothing else tak
 
 ## How sure it is
 
-Proved:
-- The function that gives courtiers their words always picks the endings that the grammar demands of
-  the speaker's own beliefs. Spelling them, and that every overheard line comes from there, are only
-  tested.
-- No line that you type changes the beliefs, doubts or mood of a courtier who is out of the room.
-- The words that are found at fault are exactly those whose endings are untrue. Each has at least one
-  false implication, and none that the ending didn't declare. The tutor's English is only tested.
-- A courtier who hears a correct request takes no slip from it, grows no more suspicious or sulky,
-  and afterward agrees with it.
-- A courtier who still believes the truth notices any faulty request. No request gives a courtier
-  more than one clue.
+Proved of a whole turn, whatever you type and whatever came before:
+- Every courtier in the room hears a request, and hears it once. No line changes the beliefs, doubts
+  or mood of a courtier who is out of the room, and only a request changes anyone's.
+- Each line that goes into your notes has the endings that the grammar demands of its speaker's own
+  beliefs, and just the untrue ones are marked. After breakfast, its speaker was in the room.
+- A correct request counts as no slip, takes a quarter of an hour at most, and makes nobody more
+  suspicious or sulky. Any belief that it changes becomes true. If its listener is there and isn't
+  sulking, the errand that it asks for is ticked off.
+- A line that can't be read leaves the game exactly as it was, and so does a request to someone who
+  isn't there. Working out what a line says, or what's wrong with it, can't crash.
+- The tutor keeps every faulty request that was heard, and the true court never changes.
 - Until a courtier unmasks you, they never believe that anyone outranks the King but the Dowager or
-  the Baker, whatever you say.
+  the Baker.
 
-Only tested:
-- That everyone in the room does hear each request, and hears it once.
-- Which slips are insults, promotions and clues, and that each changes its hearers' speech.
+Proved of each hearer, whatever they believed before:
+- They notice just the endings that are untrue and that they didn't already believe, and take each
+  as an insult, a promotion or a clue by the rules in NOTES.md.
+- A request with any clue in it adds one doubt, and no other adds any. They begin to sulk just when
+  they take an insult to themselves.
+- They end up believing every promotion and insult that they took, if the request's three endings
+  could all be true and it gave them no clue. In any other request, one can be undone only by a
+  later word that gives the same person another rank, by a clue that moves the Baker, or by the
+  unmasking.
+- Short of the unmasking, a slip changes the rank of nobody but those whom the request names, and a
+  clue brings the Baker at least level with the hearer. Clues alone change nobody else's rank.
+- After a correct request, they agree with it.
+
+Proved of the tutor: the words that are found at fault are exactly those whose endings are untrue.
+Each has at least one false implication, and none that the ending didn't declare.
+
+The proofs start once a line has been read, and stop before anything is put into words. So these are
+only tested:
+- Which lines can be read, and as what, on examples and on typos of real requests.
+- That the screen shows what happened: who took which word as what, the spelling of each overheard
+  line, the accuser's last words, the tutor's English and the closing scene. A plain model plays
+  days full of slips, and compares all of these.
+- Exactly where a promotion or an insult leaves its subject, that a slip leaves other friendships
+  alone, what ends a sulk, and whether a faulty request is obeyed, by the same model.
 - That a day can be won without a slip, by a player who knows the grammar and reads only the screen.
-- That a line that can't be read costs nothing, and everything else: walking, errands and endings.
+- Everything else: walking, wandering, the choice of errands and how the day ends.
+
+Checked as the game runs: that only the King's requests are heard, never by the King or the Baker,
+and that nobody goes into the bakehouse or comes out.

@@ -205,6 +205,7 @@ fn Mind.react(edit self, truth: View, sentence: Sentence) -> List<Reaction> {
     any reaction in result { reaction.reading == :clue }
   }
 
+  // These aren't a loop, so that the prover can follow each word in turn.
   before = copy self
   you = @take_in(before, truth, sentence, :you)
   object = @take_in(before, truth, sentence, :object)
@@ -323,8 +324,7 @@ pub fn Mind.hear(
   claim @sulks_until
     == if insults(owner, result.reactions()) { turn + sulk_turns } else { old @sulks_until }
 
-  // A slip can't move a bystander. A clue isn't believed, and only brings the Baker up in the
-  // world.
+  // A slip can't move a bystander. A clue isn't believed, and moves only the Baker.
   claim if result is :noticed(reactions) and not @is_sure() {
     every person: Person {
       @view.rank(person) == (old @view).rank(person)
