@@ -398,3 +398,43 @@ test "if a request contradicts itself, the later ending stands" {
     "Dowager > King = Queen > Marshal > Abbot > Falconer = Jester = Scribe > Baker",
   )
 }
+
+test "to be made the equal of someone who has just passed you is a promotion" {
+  var game = Game.new(1)
+  _ = game.respond("go falconer")
+  reply = game.reply("Falconer, vel Marshal {each("kosh", "kesh")} paneri")
+  expect reply.contains("'paneri' as a promotion for the Marshal.")
+  expect not reply.contains("insult") and not reply.contains("sulk")
+  expect game.ends_with_belief(
+    "The Falconer, the Marshal and the Scribe",
+    "Dowager > King = Queen = Falconer = Marshal > Abbot > Jester > Scribe > Baker",
+  )
+}
+
+test "to be made the equal of someone who has just fallen past you is an insult" {
+  var game = Game.new(1)
+  expect game.respond("Dowager, vosh Queen kel paneth")[1..4] == [
+    "The Dowager and the Queen take 'vosh' as an insult to the rank of the Dowager.",
+    "The Dowager and the Queen take 'paneth' as an insult to the rank of the Queen.",
+    "The Dowager and the Queen begin to sulk.",
+  ]
+  expect game.ends_with_belief(
+    "The Dowager and the Queen",
+    "King > Dowager = Queen > Marshal > Abbot > Falconer = Jester > Scribe > Baker",
+  )
+}
+
+test "to be made the equal of a listener who moves back up is a promotion" {
+  var game = Game.new(1)
+  _ = game.respond("go scribe")
+  _ = game.respond("Scribe, vol Queen kol paneth")
+  expect game.reply("Scribe, vol Queen kol taveth").contains("The Queen comes in.")
+  hearers = "The Queen, the Falconer, the Marshal and the Scribe"
+  reply = game.reply("Queen, vel Marshal kesh paneth")
+  expect reply.contains("{hearers} take 'kesh' and 'paneth' as a promotion for the Marshal.")
+  expect not reply.contains("insult") and not reply.contains("sulk")
+  expect game.ends_with_belief(
+    hearers,
+    "Dowager > King = Queen = Marshal > Abbot > Falconer = Jester > Scribe > Baker",
+  )
+}
