@@ -1,4 +1,6 @@
 // What one courtier believes, and how the King's words change it.
+part effects
+
 import ./grammar { Request, Sentence, Slot, expected_ending, is_grammatical, agrees_with_itself }
 import ./people { Person }
 import ./readings { due_reading, is_due, notices_rightly, stands_out }
@@ -349,6 +351,15 @@ pub fn Mind.hear(
     every reaction in reactions {
       is_settled(reaction, reactions, @view)
         or (@doubts > old @doubts and is_about_rank_of(reaction.implication, :baker))
+    }
+  }
+
+  // An insult doesn't raise its subject, and a promotion doesn't lower them. Only a word that's
+  // taken the opposite way can outweigh one, or a clue that moves the Baker.
+  claim if result is :noticed(reactions) and not @is_sure() {
+    every person: Person {
+      moves_as_taken(person, reactions, (old @view).rank(person), @view.rank(person))
+        or (person == :baker and @doubts > old @doubts)
     }
   }
 
