@@ -5,9 +5,6 @@
   With `--seed 1`, after `go falconer`, `Falconer, vol Scribe kel paneth` makes the Scribe level
   with both the King and the Falconer, who is below him. For now both endings are reported, and the
   later one stands. Likewise a clue has the last word on the Baker's rank.
-- May an insult raise its subject? In the same place, `Falconer, vel Marshal kosh paneri` is an
-  insult to the Marshal, who used to outrank the Falconer, yet it leaves both of them level with the
-  King. For now it may, since "level" goes by what the hearer believed before the request.
 
 ## Rules that must always hold
 1. Every courtier speaks the same grammar, applied to the ranks and friendships that they believe in.
@@ -22,6 +19,8 @@
    the Baker, whatever I say.
 9. Everyone in the room hears my request. If its endings could all be true, and it gives a hearer no
    clue, they end up believing every promotion and insult that the screen reports of them.
+10. A courtier whose rank I only insult doesn't rise for it, and one whom I only promote doesn't
+    fall.
 
 ## Other rules
 - The grammar is the same every day. The five hints in src/lessons.stet give all of it.
@@ -35,8 +34,10 @@
 - A slip about whether two other people are friends is a clue too. Any other slip that raises
   someone, even to the King's level, or makes them his friend, is a promotion. One that lowers them,
   or denies their friendship with the King, is an insult.
-- Whether a hearer notices an ending, and whether "level" raises or lowers its subject, go by what
-  they believed before the request began.
+- Whether a hearer notices an ending goes by what they believed before the request began.
+- "Level" is a promotion if it leaves its subject higher than when the request began, and an insult
+  if lower. If it leaves them where they were, it's a promotion if the other person came down to
+  them, and an insult if the other came up.
 - If an ending is wrong about both rank and closeness, a hearer takes up the rank. The tutor names
   both.
 - Hearers believe a promotion or an insult. Its subject moves just above, level with or just below

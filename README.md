@@ -63,6 +63,9 @@ Proved of each hearer, whatever they believed before:
   could all be true and it gave them no clue. In any other request, one can be undone only by a
   later word that gives the same person another rank, by a clue that moves the Baker, or by the
   unmasking.
+- Someone whose rank was only insulted ends up no higher, and someone who was only promoted no
+  lower, short of the unmasking or a clue that moves the Baker. A request that could be true, and
+  gives no clue, never insults the rank of someone whom it raises.
 - Short of the unmasking, a slip changes the rank of nobody but those whom the request names, and a
   clue brings the Baker at least level with the hearer. Clues alone change nobody else's rank.
 - After a correct request, they agree with it.

@@ -12,6 +12,7 @@ spec fn reranks(reading: Reading, person: Person, reactions: [Reaction]) -> Bool
 
 // Whoever was only insulted stands no higher than before, and whoever was only promoted no lower.
 spec fn moves_as_taken(person: Person, reactions: [Reaction], was: Int, now: Int) -> Bool {
+  opaque
   match (reranks(:insult, person, reactions), reranks(:promotion, person, reactions)) {
     (true, false) => now <= was
     (false, true) => now >= was
@@ -37,4 +38,105 @@ pub proof fn insults_raise_nobody(
       if reranks(:insult, person, reactions) { after.view.rank(person) <= mind.view.rank(person) }
     }
   }
+
+  if mind.after_hearing(owner, truth, sentence, turn) returns (after, :noticed(reactions))
+      and after.doubts == mind.doubts {
+    believed_insults_raise_nobody(truth, mind.view, sentence, reactions, after.view)
+  }
+}
+
+// The rest of this file is steps in the proofs of those rules.
+
+spec fn word_reranks(reading: Reading, person: Person, word: Reaction?) -> Bool {
+  word is some(reaction)
+    and reaction.reading == reading
+    and reaction.implication.person == person
+    and reaction.implication.relation is :rank(_)
+}
+
+proof fn reranks_by_word(you: Reaction?, object: Reaction?, verb: Reaction?, person: Person) {
+  claim every reading: Reading {
+    reranks(reading, person, [you, object, verb].filter_map(reaction => reaction))
+      == (word_reranks(reading, person, you)
+        or word_reranks(reading, person, object)
+        or word_reranks(reading, person, verb))
+  }
+}
+
+// A word for "you" or "me" is about the listener, and any other is about the object.
+spec fn has_right_subjects(sentence: Sentence, reactions: [Reaction]) -> Bool {
+  request = sentence.request
+  every reaction in reactions {
+    reaction.implication.person
+      == if reaction.slot == :you or request.object == :king {
+        request.listener
+      } else {
+        request.object
+      }
+  }
+}
+
+// The reactions are the ones that the rules ask for.
+spec fn are_due(truth: View, before: View, sentence: Sentence, reactions: [Reaction]) -> Bool {
+  sentence.request.speaker == :king
+    and notices_rightly(truth, before, sentence, reactions)
+    and has_right_subjects(sentence, reactions)
+    and every reaction in reactions {
+      reaction.reading == due_reading(truth, before, sentence, reaction)
+    }
+}
+
+// A word that was undone was the pronoun, so a view that agrees with it has its subject where it
+// put them.
+proof fn reconciling_moves_as_taken(
+  truth: View,
+  before: View,
+  sentence: Sentence,
+  reactions: [Reaction],
+  undone: View,
+  after: View,
+) {
+  require are_due(truth, before, sentence, reactions)
+  require needs_reconciling(reactions, undone)
+  require every reaction in reactions { is_settled(reaction, reactions, undone) }
+  require ranks_agree(after, sentence) and after.rank(:king) == before.rank(:king)
+  claim every person: Person {
+    moves_as_taken(person, reactions, before.rank(person), after.rank(person))
+  }
+}
+
+proof fn believed_insults_raise_nobody(
+  truth: View,
+  before: View,
+  sentence: Sentence,
+  reactions: [Reaction],
+  after: View,
+) {
+  require are_due(truth, before, sentence, reactions)
+  require agrees_with_itself(sentence)
+    and has_no_usurper(truth)
+    and truth.rank(:baker) <= truth.rank(:king)
+  require every reaction in reactions {
+    reaction.reading != :clue and reaction.implication.holds_in(after)
+  }
+
+  require after.rank(:king) == before.rank(:king)
+  require every person: Person {
+    moves_as_taken(person, reactions, before.rank(person), after.rank(person))
+  }
+
+  claim every person: Person {
+    if reranks(:insult, person, reactions) { after.rank(person) <= before.rank(person) }
+  }
+}
+
+spec fn is_all_level(sentence: Sentence) -> Bool {
+  every slot: Slot { sentence.ending(slot).standing == :level }
+}
+
+// There was no clue, and yet a word was undone.
+spec fn needs_reconciling(reactions: [Reaction], view: View) -> Bool {
+  opaque
+  (every reaction in reactions { reaction.reading != :clue })
+    and any reaction in reactions { not reaction.implication.holds_in(view) }
 }

@@ -105,19 +105,32 @@ fn Mind.would_put_above_king(self, implication: Implication) -> Bool {
   }
 }
 
+// Whether "level" is a rise for its subject. The courtier has taken in the request's earlier
+// endings by now, and `before` is their view when it began.
+fn Mind.is_rise(self, implication: Implication, before: View, sentence: Sentence) -> Bool {
+  Implication { person, other, .. } = implication
+  start = before.rank(person)
+
+  // If the pronoun has just moved them to the King's level, and the request has the listener there
+  // too, then that's where `reconcile` will leave them.
+  joins_king = sentence.you.standing == :level
+    and sentence.object.standing == :level
+    and @view.rank(person) != start
+  end = @view.rank(if joins_king { :king } else { other })
+
+  // Someone who stays put gains if the other came down to them.
+  if end == start { before.rank(other) > start } else { end > start }
+}
+
 // A king can raise or lower anyone, and favor or snub them. But he would never put anyone above
-// himself, or forget who else is friends with whom. The courtier has taken in the request's earlier
-// endings by now, so it takes `before`, their view when it began, to tell a rise from a fall.
-fn Mind.reading_of(self, implication: Implication, before: View) -> Reading {
+// himself, or forget who else is friends with whom.
+fn Mind.reading_of(self, implication: Implication, before: View, sentence: Sentence) -> Reading {
   if @would_put_above_king(implication) { return :clue }
   is_about_king = implication.other == :king
   match implication.relation {
     :rank(:above) => :promotion
     :rank(:below) => :insult
-    :rank(:level) => {
-      believed = before.tie(implication.person, implication.other).standing
-      if believed == :below { :promotion } else { :insult }
-    }
+    :rank(:level) => if @is_rise(implication, before, sentence) { :promotion } else { :insult }
     :bond(:close) => if is_about_king { :promotion } else { :clue }
     :bond(:distant) => if is_about_king { :insult } else { :clue }
   }
@@ -174,7 +187,7 @@ fn Mind.take_in(edit self, before: Mind, truth: View, sentence: Sentence, slot: 
   }
 
   implication = try before.notice(truth, sentence, slot)
-  reading = @reading_of(implication, before.view)
+  reading = @reading_of(implication, before.view, sentence)
   if reading != :clue { @believe(implication) }
   Reaction { slot, reading, implication }
 }
@@ -207,12 +220,59 @@ fn Mind.react(edit self, truth: View, sentence: Sentence) -> List<Reaction> {
     any reaction in result { reaction.reading == :clue }
   }
 
+  // Everyone has moved as the words were taken, unless `reconcile` has to put the object back.
+  spec named = sentence.request
+  claim every person: Person {
+    moves_as_taken(person, result, (old @view).rank(person), @view.rank(person))
+      or (person == named.object and is_all_level(sentence) and needs_reconciling(result, @view))
+  }
+
+  claim has_right_subjects(sentence, result)
+
   // These aren't a loop, so that the prover can follow each word in turn.
   before = copy self
   you = @take_in(before, truth, sentence, :you)
   object = @take_in(before, truth, sentence, :object)
   verb = @take_in(before, truth, sentence, :verb)
-  [you, object, verb].filter_map(reaction => reaction)
+  reactions = [you, object, verb].filter_map(reaction => reaction)
+  spec listener_moves_rightly = moves_as_taken(
+    named.listener,
+    reactions,
+    before.view.rank(named.listener),
+    @view.rank(named.listener),
+  )
+  spec object_moves_rightly = moves_as_taken(
+    named.object,
+    reactions,
+    before.view.rank(named.object),
+    @view.rank(named.object),
+  )
+  prove every person: Person {
+    is_named(person, sentence)
+      or moves_as_taken(person, reactions, before.view.rank(person), @view.rank(person))
+  }
+
+  prove listener_moves_rightly by {
+    reranks_by_word(you, object, verb, named.listener)
+    cases named.object == :king
+    cases sentence.you.standing
+  }
+
+  prove object_moves_rightly
+      or (is_all_level(sentence) and needs_reconciling(reactions, @view)) by {
+    reranks_by_word(you, object, verb, named.object)
+    prove if not is_all_level(sentence) { object_moves_rightly } by {
+      cases sentence.object.standing
+      cases sentence.verb.standing
+    }
+
+    prove if is_all_level(sentence) and not object_moves_rightly {
+      (object is some(undone) and not undone.implication.holds_in(@view))
+        and [you, object, verb].all(word => word?.reading != :clue)
+    }
+  }
+
+  reactions
 }
 
 spec fn ranks_agree(view: View, sentence: Sentence) -> Bool {
@@ -237,7 +297,7 @@ fn Mind.reconcile(edit self, sentence: Sentence) {
   }
 
   claim @view == old @view or ranks_agree(@view, sentence)
-  claim if agrees_with_itself(sentence)
+  claim if (agrees_with_itself(sentence) or is_all_level(sentence))
       and sentence.request.object != :king
       and can_collide(sentence) {
     ranks_agree(@view, sentence)
@@ -317,6 +377,7 @@ pub fn Mind.hear(
   // Whatever they've heard before, they notice just the slips that they should, and take each as
   // the rules say. It's a clue that brings doubt, and an insult to themselves that brings a sulk.
   claim notices_rightly(truth, old @view, sentence, result.reactions())
+  claim has_right_subjects(sentence, result.reactions())
   claim every reaction in result.reactions() {
     reaction.reading == due_reading(truth, old @view, sentence, reaction)
   }
@@ -335,6 +396,7 @@ pub fn Mind.hear(
     }
   }
 
+  claim if result is :noticed(_) and not @is_sure() { @view.rank(:king) == (old @view).rank(:king) }
   claim if @doubts > old @doubts and not @is_sure() {
     @view.rank(:baker) >= @view.rank(owner) + if @doubts == 1 { 0 } else { 1 }
   }
@@ -378,7 +440,15 @@ pub fn Mind.hear(
   if reactions.any(reaction => reaction.reading == :clue) {
     @grow_suspicious(owner, truth)
   } else if reactions.any(reaction => not reaction.implication.holds_in(@view)) {
+    spec undone = @view
     @reconcile(sentence)
+    prove if ranks_agree(@view, sentence) {
+      every person: Person {
+        moves_as_taken(person, reactions, (old @view).rank(person), @view.rank(person))
+      }
+    } by {
+      reconciling_moves_as_taken(truth, old @view, sentence, reactions, undone, @view)
+    }
   }
 
   :noticed(reactions)

@@ -95,7 +95,13 @@ pub fn Belief.hear(
       if @rank(word.other) + word.sign > @rank(:king) {
         meaning = "a clue. What king looks up to {name}?"
       } else {
-        is_rise = word.sign > before.sign(word.person, word.other)
+        var is_rise = word.sign > before.sign(word.person, word.other)
+        if word.sign == 0 {
+          is_seated = words.all(each => each.sign == 0) and believed.has(words[1].turned())
+          gain = @rank(if is_seated { :king } else { word.other }) - before.rank(word.person)
+          if gain != 0 { is_rise = gain > 0 }
+        }
+
         meaning = if is_rise {
           "a promotion for {name}."
         } else {

@@ -61,8 +61,22 @@ spec fn listener_standing(truth: View, before: View, sentence: Sentence) -> Stan
   }
 }
 
+// The rank at which the object ends up, if the verb makes them level with the listener.
+spec fn shared_rank(truth: View, before: View, sentence: Sentence) -> Int {
+  if rank_stands_out(truth, before, sentence, :you) and sentence.you.standing != :above {
+    before.rank(:king) + height(sentence.you.standing)
+  } else if rank_stands_out(truth, before, sentence, :object)
+      and sentence.you.standing == :level
+      and sentence.object.standing == :level {
+    before.rank(:king)
+  } else {
+    before.rank(sentence.request.listener)
+  }
+}
+
 // A slip about rank is a clue if it would lift its subject over the King. Otherwise it's a
-// promotion or an insult, by whether it has them higher or lower than the hearer did.
+// promotion or an insult, by whether it has them higher or lower against the other person than the
+// hearer did. But if "level" moves them, what counts is which way.
 pub spec fn due_reading(
   truth: View,
   before: View,
@@ -82,8 +96,11 @@ pub spec fn due_reading(
         listener_standing(truth, before, sentence)
       }
 
+      level = if other == :king { before.rank(:king) } else { shared_rank(truth, before, sentence) }
       if height(base) + height(said) > 0 {
         :clue
+      } else if said == :level and level != before.rank(person) {
+        if level > before.rank(person) { :promotion } else { :insult }
       } else if height(said) > height(before.tie(person, other).standing) {
         :promotion
       } else {
