@@ -438,3 +438,27 @@ test "to be made the equal of a listener who moves back up is a promotion" {
     "Dowager > King = Queen = Marshal > Abbot > Falconer = Jester > Scribe > Baker",
   )
 }
+
+test "a courtier who unmasks the player can't be sent away by the same request" {
+  var game = Game.new(1)
+  for line in [
+    // The Falconer comes to believe that the Scribe outranks him.
+    "go falconer",
+    "Falconer, vol Scribe kol panath",
+    "Falconer, vol Scribe kol zugath",
+
+    // Out of his hearing, the Scribe gets two clues, and is told that he's the King's equal.
+    "go scribe",
+    "Scribe, val Falconer kel panoth",
+    "Scribe, val nal panari",
+    "go falconer",
+    "Falconer, vol Scribe kol tavath",
+  ] {
+    _ = game.respond(line)
+  }
+
+  reply = game.reply("Falconer, vol Scribe kol zugath")
+  expect game.ending() == :unmasked(:scribe)
+  expect not reply.contains("The Scribe leaves")
+  expect reply.contains("In the stir, the Falconer forgets to do as you asked.")
+}
