@@ -117,6 +117,9 @@ pub fn Game.respond(edit self, line: Str) -> List<Text> {
     @faulty_sentences == old @faulty_sentences + [sentence]
   }
 
+  // Whoever unmasks the player is there to do it, and nothing else comes of that request.
+  claim stops_at_unmasking(old self, self)
+
   // What's correct stays the same all day.
   claim @court.truth == old @court.truth
 

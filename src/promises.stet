@@ -33,3 +33,15 @@ spec fn ticks_off(request: Request, before: [Errand], after: [Errand]) -> Bool {
 spec fn is_willing(game: Game, person: Person) -> Bool {
   is_present(game.court, person) and game.court.mind(person).sulks_until <= game.turn
 }
+
+// If this turn gave a courtier their last clue, then they were in the room, everyone is still where
+// they were, and no errand got done.
+spec fn stops_at_unmasking(before: Game, after: Game) -> Bool {
+  every accuser: Person {
+    if before.court.mind(accuser).doubts < certainty <= after.court.mind(accuser).doubts {
+      is_present(after.court, accuser)
+        and after.errands == before.errands
+        and every person: Person { after.court.room_of(person) == before.court.room_of(person) }
+    }
+  }
+}

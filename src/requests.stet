@@ -5,6 +5,7 @@ fn Game.say(edit self, sentence: Sentence) -> List<Text> {
   require sentence.request.speaker == :king
   claim spares_the_absent(old @court, @court)
   claim overhears_faithfully(old self, self)
+  claim stops_at_unmasking(old self, self)
   claim if is_present(old @court, sentence.request.listener)
       and not is_grammatical(old @court.truth, sentence) {
     @faulty_sentences == old @faulty_sentences + [sentence]
