@@ -53,7 +53,8 @@
 - A courtier who already believes what a slip implies doesn't notice it. It still counts as a slip.
 - A faultless request that contradicts a hearer puts the people in it back in their true places, for
   that hearer, at no cost.
-- A courtier obeys unless they noticed a slip in the request, or are sulking.
+- A courtier obeys unless they noticed a slip in the request, or are sulking. Nobody obeys the
+  request that unmasks you.
 - Only a courtier who hears an insult to themselves sulks. That lasts an hour and a half, or until
   you have someone praise them to their face.
 - `fetch` brings a courtier in, and `dismiss` sends one out. Neither moves the King or the Baker.

@@ -51,6 +51,8 @@ Proved of a whole turn, whatever you type and whatever came before:
 - A line that can't be read leaves the game exactly as it was, and so does a request to someone who
   isn't there. Working out what a line says, or what's wrong with it, can't crash.
 - The tutor keeps every faulty request that was heard, and the true court never changes.
+- A courtier who gets their third clue is in the room, and in that turn nobody moves and no errand
+  gets done.
 - Until a courtier unmasks you, they never believe that anyone outranks the King but the Dowager or
   the Baker.
 

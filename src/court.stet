@@ -156,6 +156,14 @@ pub fn Court.proclaim(edit self, sentence: Sentence, turn: Int) -> List<Hearing>
     }
   }
 
+  claim every person: Person {
+    if @mind(person).doubts != (old self).mind(person).doubts {
+      any hearing in result {
+        hearing.hearer == person and hearing.impression is :noticed(_)
+      }
+    }
+  }
+
   claim @truth == old @truth and @rooms == old @rooms
 
   var hearings = List<Hearing>()

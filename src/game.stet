@@ -43,6 +43,9 @@ pub fn Game.new(seed: u32) -> Game {
 
 // An errand that's finished in the last turn still counts, unless it gave the player away.
 pub fn Game.ending(self) -> Ending? {
+  claim (result is some(:unmasked(_)))
+    == any person: Person { @court.mind(person).doubts >= certainty }
+
   if Person.all.first_where(person => @court.mind(person).is_sure()) is some(accuser) {
     return :unmasked(accuser)
   }
@@ -216,6 +219,11 @@ fn Game.listen(edit self) -> List<Text> {
 // Ends a turn that the player spent in one room. Meanwhile, a courtier may wander.
 fn Game.pass_time(edit self, staying: [Person]) -> List<Text> {
   claim every person: Person { @court.mind(person) == (old @court).mind(person) }
+  claim every person: Person {
+    if staying.has(person) { @court.room_of(person) == (old @court).room_of(person) }
+  }
+
+  claim @turn == old @turn + 1
 
   var rng = @dice(:wandering)
   @turn += 1

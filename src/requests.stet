@@ -51,7 +51,19 @@ fn Game.say(edit self, sentence: Sentence) -> List<Text> {
     lines += @overhear_changes(before)
   }
 
-  if hearings.any(each => each.hearer == listener and each.impression is :noticed(_)) {
+  // A slip stops the request if the listener noticed it, or if it has given the player away.
+  is_stirred = hearings.any(each => {
+    each.impression is :noticed(_)
+      and (each.hearer == listener or @court.mind(each.hearer).is_sure())
+  })
+
+  spec is_unmasked = any person: Person {
+    before.mind(person).doubts < certainty <= @court.mind(person).doubts
+  }
+
+  prove if is_unmasked { is_stirred and @is_over() }
+  spec heard = @court
+  if is_stirred {
     lines.push("In the stir, the {listener.title} forgets to do as you asked.")
   } else if @court.mind(listener).is_sulking(@turn) {
     lines.push("The {listener.title} is sulking, and pretends not to hear.")
@@ -59,6 +71,9 @@ fn Game.say(edit self, sentence: Sentence) -> List<Text> {
     lines += @obey(request)
   }
 
+  prove every person: Person { @court.mind(person).doubts == heard.mind(person).doubts }
+  prove if is_unmasked { @is_over() and @court == heard and @errands == old @errands }
+  prove @turn == old @turn
   if not faults.is_empty() {
     lines += ["", "The tutor whispers:"] + faults.map(fault => "  {fault}")
   }

@@ -129,6 +129,7 @@ fn Day.blurt(edit self, edit rng: Rng) {
   if is_clue and not rng.chance(0.06) { return }
 
   is_stirred = report.any(fact => fact.starts_with("{listener}: '"))
+    or beliefs.any(belief => belief.doubts == 3)
   is_snubbed = not is_stirred and beliefs[Int(listener)].sulks_until > @turn
   if verb == "mir" and not is_stirred and not is_snubbed and @company.has(object) {
     beliefs[Int(object)].sulks_until = 0
