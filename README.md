@@ -59,6 +59,7 @@ Proved of a whole turn, whatever you type and whatever came before:
 Proved of each hearer, whatever they believed before:
 - They notice just the endings that are untrue and that they didn't already believe, and take each
   as an insult, a promotion or a clue by the rules in NOTES.md.
+- A faulty request in which they notice nothing leaves them exactly as they were.
 - A request with any clue in it adds one doubt, and no other adds any. They begin to sulk just when
   they take an insult to themselves.
 - They end up believing every promotion and insult that they took, if the request's three endings

@@ -368,6 +368,11 @@ pub fn Mind.hear(
   // No slip gets past a courtier who knows the truth.
   claim if old @view == truth and not is_grammatical(truth, sentence) { result is :noticed(_) }
 
+  // A slip that passes unnoticed changes nothing.
+  claim if not is_grammatical(truth, sentence) and result.reactions().is_empty() {
+    result == :unremarkable and self == old self
+  }
+
   // One request can't give the game away.
   claim @doubts <= old @doubts + 1
 
