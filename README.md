@@ -50,6 +50,9 @@ Proved of a whole turn, whatever you type and whatever came before:
   sulking, the errand that it asks for is ticked off.
 - A line that can't be read leaves the game exactly as it was, and so does a request to someone who
   isn't there. Working out what a line says, or what's wrong with it, can't crash.
+- No line takes more than a quarter of an hour, and a request that's heard takes just that. `look`,
+  `notes`, `errands`, `tutor`, `words`, `hint` and `help` change nothing but the count of hints.
+- No request undoes an errand, or does one that it didn't ask for.
 - The tutor keeps every faulty request that was heard, and the true court never changes.
 - A courtier who gets their third clue is in the room, and in that turn nobody moves and no errand
   gets done.

@@ -120,6 +120,23 @@ pub fn Game.respond(edit self, line: Str) -> List<Text> {
     @faulty_sentences == old @faulty_sentences + [sentence]
   }
 
+  // No line takes more than a quarter of an hour, and a request that's heard takes just that. To
+  // look something up costs nothing, though a hint is counted.
+  claim old @turn <= @turn <= old @turn + 1
+  claim if read_command(line) returns :say(sentence)
+      and is_present(old @court, sentence.request.listener) {
+    @turn == old @turn + 1
+  }
+
+  claim if read_command(line) returns command and is_lookup(command) {
+    identical(self, Game { ..old self, hints_taken: @hints_taken })
+  }
+
+  // Even a faulty request can't undo an errand, or do one that it didn't ask for.
+  claim if read_command(line) returns :say(sentence) {
+    @errands == old @errands or ticks_off(sentence.request, old @errands, @errands)
+  }
+
   // Whoever unmasks the player is there to do it, and nothing else comes of that request.
   claim stops_at_unmasking(old self, self)
 

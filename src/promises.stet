@@ -45,3 +45,7 @@ spec fn stops_at_unmasking(before: Game, after: Game) -> Bool {
     }
   }
 }
+
+spec fn is_lookup(command: Command) -> Bool {
+  command is :look | :notes(_) | :errands | :tutor | :vocabulary | :hint | :help
+}

@@ -6,6 +6,8 @@ fn Game.say(edit self, sentence: Sentence) -> List<Text> {
   claim spares_the_absent(old @court, @court)
   claim overhears_faithfully(old self, self)
   claim stops_at_unmasking(old self, self)
+  claim if is_present(old @court, sentence.request.listener) { @turn == old @turn + 1 }
+  claim @errands == old @errands or ticks_off(sentence.request, old @errands, @errands)
   claim if is_present(old @court, sentence.request.listener)
       and not is_grammatical(old @court.truth, sentence) {
     @faulty_sentences == old @faulty_sentences + [sentence]
