@@ -154,6 +154,23 @@ test "the day is won when the list is done" (seed: u32) {
   expect reply.contains("Not one slip!") and not reply.contains("go to bed believing")
 }
 
+test "the last errand can be done in the last quarter of an hour" {
+  var game = Game.new(1)
+  for edit errand in game.errands[1..] { errand.is_done = true }
+  game.turn = day.sundown - 1
+  expect game.reply("Queen, vel nel paneri")
+    .ends_with("8 of 8 errands by 20:00, with 0 slips and 0 hints.")
+  expect game.ending() == :finished
+}
+
+test "those whom a request names don't wander" (seed: u32) {
+  var game = Game.new(seed)
+  for _ in 0..20 {
+    _ = game.ask(:queen, :pay, :dowager)
+    expect game.court.is_in_earshot(:queen) and game.court.is_in_earshot(:dowager)
+  }
+}
+
 test "hints come one at a time, and neither they nor the words take time" {
   var game = Game.new(1)
   expect game.reply("words").contains("pan- feed, dul- pay")
