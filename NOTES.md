@@ -5,6 +5,17 @@
   With `--seed 1`, after `go falconer`, `Falconer, vol Scribe kel paneth` makes the Scribe level
   with both the King and the Falconer, who is below him. For now both endings are reported, and the
   later one stands. Likewise a clue has the last word on the Baker's rank.
+- Should a hearer keep to the correct endings of a faulty request? With `--seed 1`,
+  `Queen, vol Abbot kosh panath` says King > Abbot > Queen, but leaves the Abbot level with the
+  King, since 'kosh' is correct and so isn't taken up. For now only slips move anyone. The Queen
+  could move down to make room, as she would if the pronoun were a slip too.
+- May a correct request leave a hearer with a new mistake? After `Dowager, vosh Queen kol panoth`,
+  the correct `Queen, vel nel paneri` restores the Queen alone, who then outranks the Dowager. For
+  now it may. It could restore everyone, which would make slips much easier to undo.
+- Should a suspicious courtier always speak up for the Baker? For now a correct request about him,
+  such as the third errand, puts him back at the bottom until the next clue, though the doubt stays.
+- Should `quit` and `listen` refuse extra words? For now they ignore them, so `quit sulking` ends
+  the day. Refusing them would also refuse `quit game` and `listen to the Queen`.
 
 ## Rules that must always hold
 1. Every courtier speaks the same grammar, applied to the ranks and friendships that they believe in.
@@ -21,6 +32,7 @@
    clue, they end up believing every promotion and insult that the screen reports of them.
 10. A courtier whose rank I only insult doesn't rise for it, and one whom I only promote doesn't
     fall.
+11. Whoever unmasks me is in the room.
 
 ## Other rules
 - The grammar is the same every day. The five hints in src/lessons.stet give all of it.
@@ -47,9 +59,9 @@
 - If the verb would move its object from where the pronoun has just put them, the listener moves
   instead, to a place that agrees with all three endings. That takes a request which gives the
   hearer no clue, and doesn't contradict itself. Otherwise the later ending stands.
-- Hearers don't believe a clue. After one they speak of the Baker as their equal, and after two as
-  their better, even if the same request gave him a lower rank. A request gives each hearer at most
-  one, and doubts never fade.
+- Hearers don't believe a clue. The first raises the Baker to their own rank, and the second to just
+  above it, even if the same request gave him a lower one. Neither lowers him, and a later request
+  can move him again. A request gives each hearer at most one, and doubts never fade.
 - A courtier who already believes what a slip implies doesn't notice it. It still counts as a slip.
 - A faultless request that contradicts a hearer puts the people in it back in their true places, for
   that hearer, at no cost.
@@ -62,4 +74,7 @@
 - An overheard ending that shows a mistaken belief is marked, so that you don't copy it.
 - An ending that doesn't exist, or a request to someone who isn't there, is never heard, and isn't a
   slip.
+- Case doesn't matter, and nor do "the", "to", hyphens, commas, full stops, `!`, `?` or straight
+  quotes. Any other mark is part of a word.
+- The closing scene shows mistaken ranks, but not mistaken friendships.
 - When the input ends, the game stops with no closing scene. Nothing is saved.

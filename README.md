@@ -46,16 +46,17 @@ Proved of a whole turn, whatever you type and whatever came before:
 - Each line that goes into your notes has the endings that the grammar demands of its speaker's own
   beliefs, and just the untrue ones are marked. After breakfast, its speaker was in the room.
 - A correct request counts as no slip, takes a quarter of an hour at most, and makes nobody more
-  suspicious or sulky. Any belief that it changes becomes true. If its listener is there and isn't
-  sulking, the errand that it asks for is ticked off.
+  suspicious or sulky. Anyone whom it moves goes back to their true place, and any friendship that
+  it changes becomes true. If its listener is there and isn't sulking, the errand that it asks for
+  is ticked off.
 - A line that can't be read leaves the game exactly as it was, and so does a request to someone who
   isn't there. Working out what a line says, or what's wrong with it, can't crash.
 - No line takes more than a quarter of an hour, and a request that's heard takes just that. `look`,
   `notes`, `errands`, `tutor`, `words`, `hint` and `help` change nothing but the count of hints.
 - No request undoes an errand, or does one that it didn't ask for.
 - The tutor keeps every faulty request that was heard, and the true court never changes.
-- A courtier who gets their third clue is in the room, and in that turn nobody moves and no errand
-  gets done.
+- You're unmasked just when a courtier gets their last clue. They're in the room, and in that turn
+  nobody moves and no errand gets done.
 - Until a courtier unmasks you, they never believe that anyone outranks the King but the Dowager or
   the Baker.
 
@@ -86,9 +87,10 @@ only tested:
   line, the accuser's last words, the tutor's English and the closing scene. A plain model plays
   days full of slips, and compares all of these.
 - Exactly where a promotion or an insult leaves its subject, that a slip leaves other friendships
-  alone, what ends a sulk, and whether a faulty request is obeyed, by the same model.
+  alone, that a correct request moves only those in it, what ends a sulk, and whether a faulty
+  request is obeyed, by the same model.
 - That a day can be won without a slip, by a player who knows the grammar and reads only the screen.
-- Everything else: walking, wandering, the choice of errands and how the day ends.
+- Everything else: walking, wandering, the choice of errands and the other ways that the day ends.
 
 Checked as the game runs: that only the King's requests are heard, never by the King or the Baker,
 and that nobody goes into the bakehouse or comes out.

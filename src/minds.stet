@@ -34,7 +34,8 @@ pub spec fn is_no_more_upset(before: Mind, after: Mind) -> Bool {
     and (after.sulks_until == before.sulks_until or after.sulks_until == 0)
 }
 
-// The courtier has no new doubt or sulk, and any belief that has changed is now true.
+// The courtier has no new doubt or sulk. Anyone who has moved is in their true place, though that
+// may be wrong against someone who is still misplaced. Any friendship that has changed is now true.
 pub spec fn is_no_worse(before: Mind, after: Mind, truth: View) -> Bool {
   after.doubts == before.doubts
     and (after.sulks_until == before.sulks_until or after.sulks_until == 0)

@@ -64,8 +64,8 @@ pub type Misreading =
   | no_ending(word: Text)
   | unknown_ending(word: Text, ending: Text, slot: Slot)
 
-// Splits a line into lower-case words. Punctuation is ignored, and so is the hyphen that a linguist
-// might put before an ending.
+// Splits a line into lower-case words. The commonest punctuation is ignored, and so is the hyphen
+// that a linguist might put before an ending.
 pub fn split(line: Str) -> List<Text> {
   var plain = line.lower_ascii().replace("-", "")
   for mark in [",", ".", "!", "?", "\"", "'"] { plain = plain.replace(mark, " ") }
