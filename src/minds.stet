@@ -235,6 +235,15 @@ fn Mind.react(edit self, truth: View, sentence: Sentence) -> List<Reaction> {
   you = @take_in(before, truth, sentence, :you)
   object = @take_in(before, truth, sentence, :object)
   verb = @take_in(before, truth, sentence, :verb)
+
+  // The verb's reading rests on both earlier words, and is slow to prove along with theirs.
+  prove if verb is some(reaction) {
+    reaction.reading == due_reading(truth, before.view, sentence, reaction)
+  } by {
+    cases sentence.you.standing
+    cases sentence.verb.standing
+  }
+
   reactions = [you, object, verb].filter_map(reaction => reaction)
   spec listener_moves_rightly = moves_as_taken(
     named.listener,

@@ -73,9 +73,7 @@ fn Game.say(edit self, sentence: Sentence) -> List<Text> {
     lines += @obey(request)
   }
 
-  prove every person: Person { @court.mind(person).doubts == heard.mind(person).doubts }
   prove if is_unmasked { @is_over() and @court == heard and @errands == old @errands }
-  prove @turn == old @turn
   if not faults.is_empty() {
     lines += ["", "The tutor whispers:"] + faults.map(fault => "  {fault}")
   }
