@@ -72,7 +72,8 @@ Proved of each hearer, whatever they believed before:
   unmasking.
 - Someone whose rank was only insulted ends up no higher, and someone who was only promoted no
   lower, short of the unmasking or a clue that moves the Baker. A request that could be true, and
-  gives no clue, never insults the rank of someone whom it raises.
+  gives no clue, never insults the rank of someone whom it raises. That rests on the Baker's true
+  rank being no higher than the King's, which is only tested.
 - Short of the unmasking, a slip changes the rank of nobody but those whom the request names, and a
   clue brings the Baker at least level with the hearer. Clues alone change nobody else's rank.
 - After a correct request, they agree with it.
