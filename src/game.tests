@@ -479,3 +479,76 @@ test "a courtier who unmasks the player can't be sent away by the same request" 
   expect not reply.contains("The Scribe leaves")
   expect reply.contains("In the stir, the Falconer forgets to do as you asked.")
 }
+
+// Returns the lines that tell how the room took the request.
+fn Game.report(edit self, request: Str) -> List<Text> {
+  reply = @respond(request)
+  copy reply[1..reply.find("") else panic("a gap follows the report")]
+}
+
+test "hearers think better of a promotion that a later ending undoes" {
+  var game = Game.new(1)
+  _ = game.respond("go falconer")
+  hearers = "The Falconer, the Marshal and the Scribe"
+  expect game.report("Falconer, vol Scribe kel paneth") == [
+    "{hearers} take 'kel' and 'paneth' as a promotion for the Scribe.",
+    "{hearers} think better of 'kel'.",
+  ]
+}
+
+test "nobody thinks better of promotions that last" {
+  var game = Game.new(1)
+  _ = game.respond("go falconer")
+  expect not game.reply("Falconer, vol Scribe kel panath").contains("better of")
+}
+
+test "hearers don't think better of a word that's undone and then said again" {
+  var game = Game.new(1)
+  hearers = "The Dowager and the Queen"
+  expect game.report("Dowager, vosh nesh panath") == [
+    "{hearers} take 'vosh' and 'nesh' and 'panath' as an insult to the rank of the Dowager.",
+    "{hearers} think better of 'nesh'.",
+    "The Dowager begins to sulk.",
+  ]
+  expect game.ends_with_belief(
+    hearers,
+    "King = Queen > Dowager > Marshal > Abbot > Falconer = Jester > Scribe > Baker",
+  )
+}
+
+test "each word that doesn't last has its own line, and an insult stings all the same" {
+  var game = Game.new(1)
+  expect game.report("Dowager, vosh nash paneth")[1..] == [
+    "The Dowager and the Queen think better of 'vosh'.",
+    "The Dowager and the Queen think better of 'nash'.",
+    "The Dowager begins to sulk.",
+  ]
+}
+
+test "a hearer thinks better of a promotion that their own suspicion undoes" {
+  var game = Game.new(1)
+  expect game.report("Queen, vel Baker kesh panath") == [
+    "The Dowager and the Queen take 'kesh' as a promotion for the Baker.",
+    "The Dowager and the Queen take 'panath' as a clue. What king looks up to the Baker?",
+    "The Dowager thinks better of 'kesh'.",
+    "The Dowager and the Queen notice the flour on your cuffs.",
+  ]
+  expect game.ends_with_belief(
+    "The Dowager",
+    "Dowager = Baker > King = Queen > Marshal > Abbot > Falconer = Jester > Scribe",
+  )
+  expect game.ends_with_belief(
+    "The Queen",
+    "Dowager > King = Queen = Baker > Marshal > Abbot > Falconer = Jester > Scribe",
+  )
+}
+
+test "those who unmask the player aren't said to think better of anything, but the rest are" {
+  var game = Game.new(1)
+  for _ in 0..2 { _ = game.respond("Queen, val nel paneri") }
+
+  _ = game.ask(:queen, :fetch, :abbot)
+  reply = game.respond("Abbot, vash Scribe kel paneri")
+  expect game.court.mind(:dowager).is_sure() and game.court.mind(:queen).is_sure()
+  expect reply.filter(row => row.contains("better of")) == ["The Abbot thinks better of 'kel'."]
+}
