@@ -87,6 +87,7 @@ pub fn Belief.hear(
 
   before = copy self
   var report = List<Text>(), believed = List<Word>(), has_clue = false
+  var favors = List<Word>()
   for said in words {
     word = said.turned()
     name = "the {word.person.title}"
@@ -123,6 +124,7 @@ pub fn Belief.hear(
       }
 
       @bind(word.person, :king, word.is_close)
+      favors.push(word)
     }
 
     report.push("'{said.text()}' as {meaning}")
@@ -134,6 +136,12 @@ pub fn Belief.hear(
     @suspect(owner, truth)
   } else if not believed.all(word => @has_rank(word)) {
     @seat_both(words)
+  }
+
+  // Whatever undid a promotion or an insult, the screen owns up to it.
+  undone = believed.filter(word => not @has_rank(word)) + favors.filter(word => not @has_bond(word))
+  for said in words {
+    if undone.has(said.turned()) and @doubts < 3 { report.push("better of '{said.text()}'.") }
   }
 
   if @sulks_until > before.sulks_until { report.push("to sulk.") }

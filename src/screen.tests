@@ -79,7 +79,7 @@ fn Day.expect_speech(self, speaker: Person, said: Str) -> List<Word> {
 
 // Splits a line such as "The Abbot and the Jester take 'vol' and 'nal' as…" by hearer and by word.
 fn read_report(row: Str) -> List<Text> {
-  for verb in ["take", "stand", "begin", "notice", "stare"] {
+  for verb in ["take", "think", "stand", "begin", "notice", "stare"] {
     (hearers, some(rest)) = row.replace(" {verb}s ", " {verb} ").cut_text(" {verb} ") else continue
     (quoted, meaning) = rest.cut_text(" as ")
     facts = quoted.split_text(" and ")
@@ -88,6 +88,22 @@ fn read_report(row: Str) -> List<Text> {
   }
 
   []
+}
+
+// How the words were taken comes first, then one line for each that didn't last, in the order that
+// they were spoken, and then the moods.
+fn expect_report_in_order(reply: [Text], words: [Word]) {
+  var reached = 0
+  for row in reply.filter(row => not read_report(row).is_empty()) {
+    if words.find_where(word => row.ends_with("better of '{word.text()}'.")) is some(at) {
+      expect reached <= at
+      reached = at + 1
+    } else if row.contains("' as ") {
+      expect reached == 0
+    } else {
+      reached = words.size
+    }
+  }
 }
 
 fn whisper(truth: Belief, said: Word) -> Text {
@@ -138,6 +154,7 @@ fn Day.blurt(edit self, edit rng: Rng) {
   @beliefs = beliefs
   reply = @enter(speech(listener, words))
   expect reply.flat_map(row => read_report(row)).sorted() == report.sorted()
+  expect_report_in_order(reply, words)
   expect reply.any(row => row.starts_with("In the stir")) == is_stirred
   expect reply.any(row => row.ends_with("pretends not to hear.")) == is_snubbed
 
