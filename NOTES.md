@@ -1,10 +1,6 @@
 # Notes
 
 ## Open questions
-- Should the screen say when a promotion or an insult doesn't last? A request can contradict itself.
-  With `--seed 1`, after `go falconer`, `Falconer, vol Scribe kel paneth` makes the Scribe level
-  with both the King and the Falconer, who is below him. For now both endings are reported, and the
-  later one stands. Likewise a clue has the last word on the Baker's rank.
 - Should a hearer keep to the correct endings of a faulty request? With `--seed 1`,
   `Queen, vol Abbot kosh panath` says King > Abbot > Queen, but leaves the Abbot level with the
   King, since 'kosh' is correct and so isn't taken up. For now only slips move anyone. The Queen
@@ -33,6 +29,8 @@
 10. A courtier whose rank I only insult doesn't rise for it, and one whom I only promote doesn't
     fall.
 11. Whoever unmasks me is in the room.
+12. Short of unmasking me, a hearer ends up believing every promotion and insult that the screen
+    reports of them, except just those that it says they think better of.
 
 ## Other rules
 - The grammar is the same every day. The five hints in src/lessons.stet give all of it.
@@ -59,6 +57,10 @@
 - If the verb would move its object from where the pronoun has just put them, the listener moves
   instead, to a place that agrees with all three endings. That takes a request which gives the
   hearer no clue, and doesn't contradict itself. Otherwise the later ending stands.
+- Hearers "think better of" a promotion or an insult that they don't believe once the request is
+  over, whether a later ending or a clue undid it. Each such word has one line, in the order spoken,
+  after how the words were taken and before any sulks or doubts. It leaves out everyone whose last
+  clue this was. An insult stings even if it doesn't last.
 - Hearers don't believe a clue. The first raises the Baker to their own rank, and the second to just
   above it, even if the same request gave him a lower one. Neither lowers him, and a later request
   can move him again. A request gives each hearer at most one, and doubts never fade.

@@ -24,7 +24,8 @@ whispers:
 
 Other slips are taken as promotions, or as clues to the swap. An insulted courtier sulks, and any
 courtier who collects three clues unmasks you. Only those in the room hear a slip, so mind your
-audience.
+audience. If a later ending or a clue undoes an insult or a promotion, you're told who thinks better
+of it.
 
 | Type | To |
 |-|-|
@@ -84,9 +85,9 @@ Each has at least one false implication, and none that the ending didn't declare
 The proofs start once a line has been read, and stop before anything is put into words. So these are
 only tested:
 - Which lines can be read, and as what, on examples and on typos of real requests.
-- That the screen shows what happened: who took which word as what, the spelling of each overheard
-  line, the accuser's last words, the tutor's English and the closing scene. A plain model plays
-  days full of slips, and compares all of these.
+- That the screen shows what happened: who took which word as what, who thinks better of it, the
+  spelling of each overheard line, the accuser's last words, the tutor's English and the closing
+  scene. A plain model plays days full of slips, and compares all of these.
 - Exactly where a promotion or an insult leaves its subject, that a slip leaves other friendships
   alone, that a correct request moves only those in it, what ends a sulk, and whether a faulty
   request is obeyed, by the same model.

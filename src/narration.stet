@@ -1,6 +1,6 @@
 // Tells the player how the room took a request.
 import ./court { Court, Hearing }
-import ./grammar { Sentence }
+import ./grammar { Sentence, Slot }
 import ./layout { capitalize }
 import ./minds { Reaction }
 import ./people { Person, mention_all }
@@ -47,6 +47,25 @@ pub fn reactions(sentence: Sentence, hearings: [Hearing]) -> List<Text> {
   corrected = hearings.filter(each => each.impression == :corrected).map(each => each.hearer)
   if not corrected.is_empty() { lines.push("{they(corrected, "stand")} corrected.") }
   lines
+}
+
+// Returns a line for each word that was taken as a promotion or an insult, and isn't believed now
+// that the request is over. Those who have just seen through the swap are left out.
+pub fn second_thoughts(sentence: Sentence, hearings: [Hearing], after: Court) -> List<Text> {
+  var lines = List<Text>()
+  for slot in Slot.all {
+    hearers = hearings.filter(each => thinks_better(each, slot, after)).map(each => each.hearer)
+    if hearers.is_empty() { continue }
+    lines.push("{they(hearers, "think")} better of '{words.spell_word(sentence, slot)}'.")
+  }
+
+  lines
+}
+
+fn thinks_better(hearing: Hearing, slot: Slot, after: Court) -> Bool {
+  mind = after.mind(hearing.hearer)
+  reaction = hearing.reactions().first_where(each => each.slot == slot) else return false
+  reaction.reading != :clue and not reaction.implication.holds_in(mind.view) and not mind.is_sure()
 }
 
 // Returns a line for each change of mood among those in the room.

@@ -45,7 +45,9 @@ fn Game.say(edit self, sentence: Sentence) -> List<Text> {
   before = copy @court
   hearings = @court.proclaim(sentence, @turn)
   var lines: List<Text> = ["You say \"{words.spell(sentence)}\" ({words.translate(request)})"]
-  lines += narration.reactions(sentence, hearings) + narration.moods(before, @court)
+  lines += narration.reactions(sentence, hearings)
+    + narration.second_thoughts(sentence, hearings, @court)
+    + narration.moods(before, @court)
 
   faults = tutor.name_faults(@court.truth, sentence)
   if not faults.is_empty() {
