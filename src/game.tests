@@ -552,3 +552,88 @@ test "those who unmask the player aren't said to think better of anything, but t
   expect game.court.mind(:dowager).is_sure() and game.court.mind(:queen).is_sure()
   expect reply.filter(row => row.contains("better of")) == ["The Abbot thinks better of 'kel'."]
 }
+
+test "a slip in the verb doesn't talk hearers out of a correct pronoun" {
+  var game = Game.new(1)
+  hearers = "The Dowager and the Queen"
+  expect game.report("Queen, vol Abbot kosh panath") == [
+    "{hearers} take 'vol' as an insult to the rank of the Queen.",
+    "{hearers} take 'panath' as a promotion for the Abbot.",
+    "The Queen begins to sulk.",
+  ]
+  expect game.ends_with_belief(
+    hearers,
+    "Dowager > King > Abbot > Queen > Marshal > Falconer = Jester > Scribe > Baker",
+  )
+}
+
+test "slips in the pronouns don't talk hearers out of a correct verb" {
+  var game = Game.new(1)
+  hearers = "The Dowager and the Queen"
+  expect game.report("Dowager, vosh Queen kol panoth") == [
+    "{hearers} take 'vosh' as an insult to the rank of the Dowager.",
+    "{hearers} take 'kol' as an insult to the rank of the Queen.",
+    "{hearers} begin to sulk.",
+  ]
+  expect game.ends_with_belief(
+    hearers,
+    "King > Dowager > Queen > Marshal > Abbot > Falconer = Jester > Scribe > Baker",
+  )
+}
+
+test "to move down and make room is no insult, and starts no sulk" {
+  var game = Game.new(1)
+  _ = game.respond("go falconer")
+  expect game.reply("Falconer, vel Scribe kol panoth").contains("The Queen comes in.")
+  expect game.report("Falconer, vol Scribe kol paneth") == [
+    "The Queen, the Falconer, the Marshal and the Scribe take 'paneth' "
+      + "as a promotion for the Scribe.",
+  ]
+  expect game.ends_with_belief(
+    "The Falconer, the Marshal and the Scribe",
+    "Dowager > King = Queen > Falconer = Scribe > Marshal > Abbot > Jester > Baker",
+  )
+}
+
+test "the Dowager can move back above the King to make room" {
+  var game = Game.new(1)
+  hearers = "The Dowager and the Abbot"
+  _ = game.ask(:queen, :fetch, :abbot)
+  _ = game.respond("Abbot, vosh Dowager kesh panath")
+  expect game.report("Abbot, vesh Dowager kash panath")
+    == ["{hearers} take 'vesh' as a promotion for the Abbot."]
+  expect game.ends_with_belief(
+    hearers,
+    "Dowager > King = Queen = Abbot > Marshal > Falconer = Jester > Scribe > Baker",
+  )
+}
+
+test "hearers keep a rank that they believed, even if it was a slip that put it there" {
+  var game = Game.new(1)
+  hearers = "The Dowager and the Queen"
+  _ = game.respond("Queen, vol Abbot kesh panath")
+  expect game.report("Queen, vel Abbot kesh paneth")
+    == ["{hearers} take 'paneth' as an insult to the rank of the Abbot."]
+  expect game.ends_with_belief(
+    hearers,
+    "Dowager > King = Queen = Abbot > Marshal > Falconer = Jester > Scribe > Baker",
+  )
+}
+
+test "nobody makes room in a request that contradicts itself" {
+  var game = Game.new(1)
+  _ = game.respond("Dowager, vosh Queen kel panoth")
+  expect game.ends_with_belief(
+    "The Dowager and the Queen",
+    "King = Queen > Dowager > Marshal > Abbot > Falconer = Jester > Scribe > Baker",
+  )
+}
+
+test "nobody makes room in a request that gives a clue" {
+  var game = Game.new(1)
+  _ = game.respond("Dowager, vosh Queen kol panori")
+  expect game.ends_with_belief(
+    "The Dowager and the Queen",
+    "King > Dowager = Queen = Baker > Marshal > Abbot > Falconer = Jester > Scribe",
+  )
+}
