@@ -285,10 +285,12 @@ fn Mind.react(edit self, truth: View, sentence: Sentence) -> List<Reaction> {
   reactions
 }
 
+spec fn rank_agrees(view: View, sentence: Sentence, slot: Slot) -> Bool {
+  sentence.ending(slot).standing == expected_ending(view, sentence.request, slot).standing
+}
+
 spec fn ranks_agree(view: View, sentence: Sentence) -> Bool {
-  every slot: Slot {
-    sentence.ending(slot).standing == expected_ending(view, sentence.request, slot).standing
-  }
+  every slot: Slot { rank_agrees(view, sentence, slot) }
 }
 
 // The verb has moved its object away from where the pronoun put them. Unless the request
@@ -428,6 +430,13 @@ pub fn Mind.hear(
     every reaction in reactions {
       is_settled(reaction, reactions, @view)
         or (@doubts > old @doubts and is_about_rank_of(reaction.implication, :baker))
+    }
+  }
+
+  // A request that could be true, and gives no clue, never costs them a rank that it declares.
+  claim if @doubts == old @doubts and agrees_with_itself(sentence) {
+    every slot: Slot {
+      if rank_agrees(old @view, sentence, slot) { rank_agrees(@view, sentence, slot) }
     }
   }
 
