@@ -1,10 +1,6 @@
 # Notes
 
 ## Open questions
-- Should a hearer keep to the correct endings of a faulty request? With `--seed 1`,
-  `Queen, vol Abbot kosh panath` says King > Abbot > Queen, but leaves the Abbot level with the
-  King, since 'kosh' is correct and so isn't taken up. For now only slips move anyone. The Queen
-  could move down to make room, as she would if the pronoun were a slip too.
 - May a correct request leave a hearer with a new mistake? After `Dowager, vosh Queen kol panoth`,
   the correct `Queen, vel nel paneri` restores the Queen alone, who then outranks the Dowager. For
   now it may. It could restore everyone, which would make slips much easier to undo.
@@ -31,6 +27,8 @@
 11. Whoever unmasks me is in the room.
 12. Short of unmasking me, a hearer ends up believing every promotion and insult that the screen
     reports of them, except just those that it says they think better of.
+13. A request that could be true, and gives a hearer no clue, never talks them out of a rank that it
+    declares.
 
 ## Other rules
 - The grammar is the same every day. The five hints in src/lessons.stet give all of it.
@@ -54,9 +52,11 @@
   the person they were compared with, and so passes anyone in between. "Just" is always the same
   small step, so whoever is put just above a person who is just below the King ends up level with
   him. Nobody moves if an earlier ending of the request has already made it true.
-- If the verb would move its object from where the pronoun has just put them, the listener moves
-  instead, to a place that agrees with all three endings. That takes a request which gives the
-  hearer no clue, and doesn't contradict itself. Otherwise the later ending stands.
+- If the slips would undo one another, or cost a hearer a rank that the request declares and that
+  they believed when it began, then the listener, the person mentioned or both make room. They move
+  from where the slips left them, as little as will make all three ranks hold. That's neither an
+  insult nor a promotion, and starts no sulk. It takes a request which gives the hearer no clue, and
+  doesn't contradict itself. Otherwise the later ending stands.
 - Hearers "think better of" a promotion or an insult that they don't believe once the request is
   over, whether a later ending or a clue undid it. Each such word has one line, in the order spoken,
   after how the words were taken and before any sulks or doubts. It leaves out everyone whose last

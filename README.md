@@ -71,6 +71,8 @@ Proved of each hearer, whatever they believed before:
   could all be true and it gave them no clue. In any other request, one can be undone only by a
   later word that gives the same person another rank, by a clue that moves the Baker, or by the
   unmasking.
+- A request that could be true, and gives them no clue, never talks them out of a rank that it
+  declares. When two people move to make room for its three ranks, no smaller move would do.
 - Someone whose rank was only insulted ends up no higher, and someone who was only promoted no
   lower, short of the unmasking or a clue that moves the Baker. A request that could be true, and
   gives no clue, never insults the rank of someone whom it raises. That rests on the Baker's true
@@ -88,9 +90,9 @@ only tested:
 - That the screen shows what happened: who took which word as what, who thinks better of it, the
   spelling of each overheard line, the accuser's last words, the tutor's English and the closing
   scene. A plain model plays days full of slips, and compares all of these.
-- Exactly where a promotion or an insult leaves its subject, that a slip leaves other friendships
-  alone, that a correct request moves only those in it, what ends a sulk, and whether a faulty
-  request is obeyed, by the same model.
+- Exactly where a promotion or an insult leaves its subject, that nobody makes room without need,
+  that a slip leaves other friendships alone, that a correct request moves only those in it, what
+  ends a sulk, and whether a faulty request is obeyed, by the same model.
 - That a day can be won without a slip, by a player who knows the grammar and reads only the screen.
 - Everything else: walking, wandering, the choice of errands and the other ways that the day ends.
 

@@ -86,9 +86,35 @@ spec fn are_due(truth: View, before: View, sentence: Sentence, reactions: [React
     }
 }
 
-// A word that was undone was the pronoun, so a view that agrees with it has its subject where it
-// put them.
-proof fn reconciling_moves_as_taken(
+// The ranks that slips can't cost a hearer, even before anyone makes room. In a request about the
+// King, all three compare the same two people.
+spec fn keeps_safe_ranks(before: View, after: View, sentence: Sentence) -> Bool {
+  if sentence.request.object == :king {
+    if ranks_agree(before, sentence) { ranks_agree(after, sentence) }
+  } else {
+    (if rank_agrees(before, sentence, :you) { rank_agrees(after, sentence, :you) })
+      and if rank_agrees(before, sentence, :object) and verb_points_outward(sentence) {
+        rank_agrees(after, sentence, :object)
+      }
+  }
+}
+
+// The verb puts the object beyond the listener, on the side of the King where the pronoun has them.
+spec fn verb_points_outward(sentence: Sentence) -> Bool {
+  sentence.verb.standing == sentence.object.standing and sentence.verb.standing != :level
+}
+
+// An object who was on the wrong side of the King has come just far enough.
+spec fn moves_object_to_pronoun(before: View, after: View, sentence: Sentence) -> Bool {
+  sentence.request.object != :king
+    and (rank_agrees(before, sentence, :object)
+      or verb_points_outward(sentence)
+      or (after.rank(sentence.request.object) - after.rank(:king)).abs() <= 1)
+}
+
+// Whoever a pronoun moved ends up on the side of the King where it put them. An object whom only
+// the verb moved goes back toward where they began, and no farther.
+proof fn making_room_moves_as_taken(
   truth: View,
   before: View,
   sentence: Sentence,
@@ -97,9 +123,17 @@ proof fn reconciling_moves_as_taken(
   after: View,
 ) {
   require are_due(truth, before, sentence, reactions)
-  require needs_reconciling(reactions, undone)
+  require every reaction in reactions { reaction.reading != :clue }
   require every reaction in reactions { is_settled(reaction, reactions, undone) }
-  require ranks_agree(after, sentence) and after.rank(:king) == before.rank(:king)
+  require keeps_safe_ranks(before, undone, sentence)
+  require needs_room(before, undone, sentence, reactions)
+  require sentence.request.object != :king
+  require ranks_agree(after, sentence) and moves_object_to_pronoun(undone, after, sentence)
+  require after.rank(:king) == before.rank(:king) and undone.rank(:king) == before.rank(:king)
+  require is_all_level(sentence) or every person: Person {
+    moves_as_taken(person, reactions, before.rank(person), undone.rank(person))
+  }
+
   claim every person: Person {
     moves_as_taken(person, reactions, before.rank(person), after.rank(person))
   }
@@ -135,7 +169,7 @@ spec fn is_all_level(sentence: Sentence) -> Bool {
 }
 
 // There was no clue, and yet a word was undone.
-spec fn needs_reconciling(reactions: [Reaction], view: View) -> Bool {
+spec fn has_undone_word(reactions: [Reaction], view: View) -> Bool {
   opaque
   (every reaction in reactions { reaction.reading != :clue })
     and any reaction in reactions { not reaction.implication.holds_in(view) }

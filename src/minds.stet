@@ -4,7 +4,7 @@ part effects
 import ./grammar { Request, Sentence, Slot, expected_ending, is_grammatical, agrees_with_itself }
 import ./people { Person }
 import ./readings { due_reading, is_due, notices_rightly, stands_out }
-import ./slips { Implication, falsehoods, is_implied_by, words_at_fault }
+import ./slips { Implication, declared_rank, falsehoods, is_implied_by, words_at_fault }
 import ./views { Standing, View, opposite }
 
 // A courtier who has found a clue in this many requests is sure of the swap.
@@ -113,7 +113,7 @@ fn Mind.is_rise(self, implication: Implication, before: View, sentence: Sentence
   start = before.rank(person)
 
   // If the pronoun has just moved them to the King's level, and the request has the listener there
-  // too, then that's where `reconcile` will leave them.
+  // too, then that's where `make_room` will leave them.
   joins_king = sentence.you.standing == :level
     and sentence.object.standing == :level
     and @view.rank(person) != start
@@ -221,14 +221,15 @@ fn Mind.react(edit self, truth: View, sentence: Sentence) -> List<Reaction> {
     any reaction in result { reaction.reading == :clue }
   }
 
-  // Everyone has moved as the words were taken, unless `reconcile` has to put the object back.
+  // Everyone has moved as the words were taken, unless `make_room` has to put the object back.
   spec named = sentence.request
   claim every person: Person {
     moves_as_taken(person, result, (old @view).rank(person), @view.rank(person))
-      or (person == named.object and is_all_level(sentence) and needs_reconciling(result, @view))
+      or (person == named.object and is_all_level(sentence) and has_undone_word(result, @view))
   }
 
   claim has_right_subjects(sentence, result)
+  claim keeps_safe_ranks(old @view, @view, sentence)
 
   // These aren't a loop, so that the prover can follow each word in turn.
   before = copy self
@@ -268,8 +269,7 @@ fn Mind.react(edit self, truth: View, sentence: Sentence) -> List<Reaction> {
     cases sentence.you.standing
   }
 
-  prove object_moves_rightly
-      or (is_all_level(sentence) and needs_reconciling(reactions, @view)) by {
+  prove object_moves_rightly or (is_all_level(sentence) and has_undone_word(reactions, @view)) by {
     reranks_by_word(you, object, verb, named.object)
     prove if not is_all_level(sentence) { object_moves_rightly } by {
       cases sentence.object.standing
@@ -293,11 +293,27 @@ spec fn ranks_agree(view: View, sentence: Sentence) -> Bool {
   every slot: Slot { rank_agrees(view, sentence, slot) }
 }
 
-// The verb has moved its object away from where the pronoun put them. Unless the request
-// contradicts itself, it's the listener who was in the way, so the object goes back and the
-// listener moves.
-fn Mind.reconcile(edit self, sentence: Sentence) {
+// How far the listener and the object have moved, between them.
+spec fn distance(before: View, after: View, sentence: Sentence) -> Int {
+  request = sentence.request
+  (after.rank(request.listener) - before.rank(request.listener)).abs()
+    + (after.rank(request.object) - before.rank(request.object)).abs()
+}
+
+// Whether taking in the slips has undone one of them, or cost the courtier a rank that the request
+// declares.
+fn needs_room(before: View, after: View, sentence: Sentence, reactions: [Reaction]) -> Bool {
+  reactions.any(reaction => not reaction.implication.holds_in(after)) or Slot.all.any(slot => {
+    rank = declared_rank(sentence, slot)
+    rank.holds_in(before) and not rank.holds_in(after)
+  })
+}
+
+// Moves the listener and the object as little as will make all three ranks hold. If the request
+// contradicts itself then nothing will, and nobody moves.
+fn Mind.make_room(edit self, sentence: Sentence) {
   require sentence.request.speaker == :king
+  claim @doubts == old @doubts and @sulks_until == old @sulks_until
   claim @view.rank(:king) == (old @view).rank(:king)
   claim every person: Person {
     is_named(person, sentence) or @view.rank(person) == (old @view).rank(person)
@@ -310,17 +326,36 @@ fn Mind.reconcile(edit self, sentence: Sentence) {
 
   claim @view == old @view or ranks_agree(@view, sentence)
   claim if (agrees_with_itself(sentence) or is_all_level(sentence))
-      and sentence.request.object != :king
-      and can_collide(sentence) {
+      and sentence.request.object != :king {
     ranks_agree(@view, sentence)
+  }
+
+  claim @view == old @view or moves_object_to_pronoun(old @view, @view, sentence)
+
+  // No other way to make them hold would move the two of them less.
+  claim every other: View {
+    if ranks_agree(other, sentence) and other.rank(:king) == @view.rank(:king) {
+      distance(old @view, @view, sentence) <= distance(old @view, other, sentence)
+    }
   }
 
   Request { listener, object, .. } = sentence.request
   if object == :king { return }
-  var view = copy @view
-  view.place(object, sentence.object.standing, :king)
-  view.place(listener, opposite(sentence.verb.standing), object)
-  if view.tie(listener, :king).standing == sentence.you.standing { @view = view }
+  var mind = copy self
+  mind.believe(declared_rank(sentence, :you))
+  mind.believe(declared_rank(sentence, :object))
+
+  // Whoever is to be farther from the King gives way, so that neither is pushed into his level.
+  standing = sentence.verb.standing
+  mind.believe(
+    if standing == sentence.object.standing {
+      Implication { person: object, relation: :rank(standing), other: listener }
+    } else {
+      Implication { person: listener, relation: :rank(opposite(standing)), other: object }
+    }
+  )
+
+  if Slot.all.all(slot => declared_rank(sentence, slot).holds_in(mind.view)) { self = mind }
 }
 
 // A courtier who suspects the swap hedges, and speaks of the Baker first as an equal and then as a
@@ -455,6 +490,7 @@ pub fn Mind.hear(
     return :corrected
   }
 
+  before = copy @view
   reactions = @react(truth, sentence)
   if reactions.is_empty() { return :unremarkable }
   if reactions.any(each => each.reading == :insult and each.implication.person == owner) {
@@ -463,15 +499,15 @@ pub fn Mind.hear(
 
   if reactions.any(reaction => reaction.reading == :clue) {
     @grow_suspicious(owner, truth)
-  } else if reactions.any(reaction => not reaction.implication.holds_in(@view)) {
+  } else if needs_room(before, @view, sentence, reactions) {
     spec undone = @view
-    @reconcile(sentence)
-    prove if ranks_agree(@view, sentence) {
+    @make_room(sentence)
+    prove if @view != undone {
       every person: Person {
-        moves_as_taken(person, reactions, (old @view).rank(person), @view.rank(person))
+        moves_as_taken(person, reactions, before.rank(person), @view.rank(person))
       }
     } by {
-      reconciling_moves_as_taken(truth, old @view, sentence, reactions, undone, @view)
+      making_room_moves_as_taken(truth, before, sentence, reactions, undone, @view)
     }
   }
 

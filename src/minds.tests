@@ -1,4 +1,5 @@
 import ./grammar { inflect }
+import ./model { Belief }
 import ./samples { feed, sample_view, sentence_of }
 import ./views { Tie }
 import ./words
@@ -82,7 +83,8 @@ test "an ending about rank is a clue just when it would put its subject above th
   for blurt in blurts {
     [you, object, verb] = blurt.endings
     said = Sentence { request: feed(:king, blurt.listener, blurt.object), you, object, verb }
-    var believed = copy mind.view
+    before = copy mind.view
+    var believed = copy before
     :noticed(reactions) = mind.hear(owner, sample_view(), said, turn: 0) else continue
     if mind.is_sure() { break }
 
@@ -99,16 +101,30 @@ test "an ending about rank is a clue just when it would put its subject above th
       }
     }
 
-    // If the verb undid the pronoun, and the three endings agree, then they give the whole order.
-    is_undone = reactions.all(each => each.reading != :clue)
-      and reactions
-        .map(each => each.implication)
-        .any(each => each.relation is :rank(_) and not each.holds_in(believed))
-    if is_undone and blurt.object != :king {
+    // If the slips undid one of themselves, or a rank that the hearer and the request shared, and
+    // the three endings agree, then they give the whole order.
+    is_undone = reactions
+      .map(each => each.implication)
+      .any(each => each.relation is :rank(_) and not each.holds_in(believed))
+    is_lost = Slot.all.any(slot => {
+      (person, other) = said.request.pair(slot)
+      standing = said.ending(slot).standing
+      before.tie(person, other).standing == standing
+        and believed.tie(person, other).standing != standing
+    })
+
+    is_clue = reactions.any(each => each.reading == :clue)
+    if (is_undone or is_lost) and not is_clue and blurt.object != :king {
       king = believed.rank(:king)
       depths: (Int, Int)? = match (you.standing, object.standing, verb.standing) {
+        (:above, :above, :level) => (-1, -1)
+        (:above, :level, :below) => (-1, 0)
+        (:level, :above, :above) => (0, -1)
         (:level, :level, :level) => (0, 0)
+        (:level, :below, :below) => (0, 1)
+        (:below, :level, :above) => (1, 0)
         (:below, :below, :level) => (1, 1)
+        (:below, :below, :below) => (1, 2)
         (:below, :below, :above) => (2, 1)
         else => none
       }
@@ -123,5 +139,43 @@ test "an ending about rank is a clue just when it would put its subject above th
     for person in Person.all.filter(person => person != :baker) {
       expect mind.view.rank(person) == believed.rank(person)
     }
+  }
+}
+
+fn belief_of(view: View) -> Belief {
+  var belief = Belief {
+    ranks: Map.of(Person.all, person => (person, view.rank(person))),
+    friends: Set(),
+  }
+
+  for a in Person.all {
+    for b in Person.all { belief.bind(a, b, view.are_close(a, b)) }
+  }
+
+  belief
+}
+
+// Places around the King's rank of 500, where there's the least room.
+fn places_for(person: Person) -> List<Int> {
+  if person is :dowager | :baker { [300, 498, 499, 500, 501, 600] } else { [300, 498, 499, 500] }
+}
+
+test "wherever earlier slips left two people, a request moves them just as the model does" {
+  listener = each(Person.dowager, :queen, :abbot)
+  object = each(Person.dowager, :queen, :jester, :baker)
+  if object == listener { return }
+  (truth, true_belief) = (sample_view(), belief_of(sample_view()))
+  var view = copy truth
+  view.set_rank(listener, each(places_for(listener)))
+  view.set_rank(object, each(places_for(object)))
+  before = belief_of(view)
+  for signs in 0..27 {
+    var said = true_belief.words(:king, listener, "pan", object)
+    for at in 0..3 { said[at].sign = signs / 3.pow(at) % 3 - 1 }
+
+    var mind = Mind.new(view), belief = copy before
+    _ = mind.hear_line(:scribe, model.speech(listener, said))
+    _ = belief.hear(:scribe, true_belief, said, turn: 10)
+    expect Person.all.all(person => mind.view.rank(person) == belief.rank(person))
   }
 }

@@ -132,10 +132,11 @@ pub fn Belief.hear(
     if meaning.starts_with("an insult") and word.person == owner { @sulks_until = turn + 6 }
   }
 
+  owed = believed + words.filter(word => before.has_rank(word))
   if has_clue {
     @suspect(owner, truth)
-  } else if not believed.all(word => @has_rank(word)) {
-    @seat_both(words)
+  } else if not owed.all(word => @has_rank(word)) {
+    @make_room(words)
   }
 
   // Whatever undid a promotion or an insult, the screen owns up to it.
@@ -153,20 +154,28 @@ pub fn Belief.hear(
   report
 }
 
-// Searches for the places nearest the King that make all three endings true, if there are any.
-fn Belief.seat_both(edit self, words: [Word]) {
+// Searches for the smallest move that makes all three ranks true, if there is one.
+fn Belief.make_room(edit self, words: [Word]) {
   if words[1].stem == "n" { return }
-  for listener_depth in 0..3 {
-    for object_depth in 0..3 {
-      var seated = copy self
-      seated.ranks[words[0].person] = @rank(:king) - listener_depth
-      seated.ranks[words[1].person] = @rank(:king) - object_depth
-      if words.all(word => seated.has_rank(word)) {
-        self = seated
-        return
-      }
+  (listener, object) = (words[0].person, words[1].person)
+  places = [Person.king, listener, object].flat_map(
+    person => List.filled_by(5, at => @rank(person) + at - 2)
+  )
+  var choices = List<Belief>()
+  for listener_rank in places {
+    for object_rank in places {
+      var seated = Belief { ranks: @ranks, friends: Set() }
+      seated.ranks[listener] = listener_rank
+      seated.ranks[object] = object_rank
+      if words.all(word => seated.has_rank(word)) { choices.push(seated) }
     }
   }
+
+  best = choices.min_by(seated => {
+    Person.all.sum(person => (seated.rank(person) - @rank(person)).abs())
+  }) else return
+
+  @ranks = best.ranks
 }
 
 fn Belief.suspect(edit self, owner: Person, truth: Belief) {

@@ -60,6 +60,15 @@ fn declarations(sentence: Sentence, slot: Slot) -> (Implication, Implication) {
   )
 }
 
+pub fn declared_rank(sentence: Sentence, slot: Slot) -> Implication {
+  claim every view: View {
+    result.holds_in(view)
+      == (sentence.ending(slot).standing == expected_ending(view, sentence.request, slot).standing)
+  }
+
+  declarations(sentence, slot).0
+}
+
 // Returns the untrue things that the word's ending implies, with rank before closeness.
 pub fn falsehoods(truth: View, sentence: Sentence, slot: Slot) -> List<Implication> {
   claim result.is_empty()
