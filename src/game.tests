@@ -637,3 +637,11 @@ test "nobody makes room in a request that gives a clue" {
     "King > Dowager = Queen = Baker > Marshal > Abbot > Falconer = Jester > Scribe",
   )
 }
+
+test "quit with more words costs nothing, and quit alone ends the day" {
+  var game = Game.new(1)
+  expect game.respond("quit sulking") == ["To give up the crown, type 'quit' alone."]
+  expect game.reply("look").contains("[8:00, in the hall")
+  _ = game.respond("Quit!")
+  expect game.ending() == :quit
+}
