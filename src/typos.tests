@@ -84,3 +84,16 @@ test "any text in place of a word costs nothing, and the reply can be printed" (
     each("Queen, vel nel x{word}x", "Queen, vx{word} nel paneri", "x{word}x vel nel paneri")
   )
 }
+
+// Words that the game knows, skips or has never heard of.
+type Token = quit | listen | go | say | notes | queen | vel | nel | paneri | the | to | sulking
+
+test "no line gives up the crown but quit alone" (before: List<Token>, after: List<Token>) {
+  typed = each(before, []) + [Token.quit] + each(after, [])
+  var game = Game.new(1)
+  reply = game.respond(typed.map(token => token.name).join(" "))
+  expect game.is_over() == (typed.size == 1)
+  if typed[0] == :quit and typed.size > 1 {
+    expect reply == ["To give up the crown, type 'quit' alone."] and game == Game.new(1)
+  }
+}
