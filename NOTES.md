@@ -6,8 +6,6 @@
   now it may. It could restore everyone, which would make slips much easier to undo.
 - Should a suspicious courtier always speak up for the Baker? For now a correct request about him,
   such as the third errand, puts him back at the bottom until the next clue, though the doubt stays.
-- Should `quit` and `listen` refuse extra words? For now they ignore them, so `quit sulking` ends
-  the day. Refusing them would also refuse `quit game` and `listen to the Queen`.
 
 ## Rules that must always hold
 1. Every courtier speaks the same grammar, applied to the ranks and friendships that they believe in.
@@ -78,5 +76,7 @@
   slip.
 - Case doesn't matter, and nor do "the", "to", hyphens, commas, full stops, `!`, `?` or straight
   quotes. Any other mark is part of a word.
+- Only `quit` alone gives up the crown. With more words, even "the" or "to", it's refused and costs
+  nothing. `listen` ignores extra words.
 - The closing scene shows mistaken ranks, but not mistaken friendships.
 - When the input ends, the game stops with no closing scene. Nothing is saved.

@@ -18,12 +18,13 @@ pub type Command =
   | help
   | quit
 
-pub type Confusion = unknown_command | unknown_place | unknown_person
+pub type Confusion = unknown_command | unknown_place | unknown_person | wordy_quit
 
 pub table Confusion.advice(self) -> Text {
   :unknown_command => "The tutor doesn't follow. Try 'help'."
   :unknown_place   => "You can go to the hall, the garden, the library or a courtier."
   :unknown_person  => "Nobody at court goes by that name. Try 'look'."
+  :wordy_quit      => "To give up the crown, type 'quit' alone."
 }
 
 fn read_person(name: Str) -> Person { Person.from_name(name) else fail Confusion.unknown_person }
@@ -38,7 +39,8 @@ pub fn read_command(line: Str) -> Command {
   // A crash would cost the player the whole day.
   claim never panics
 
-  typed = words.split(line).filter(word => word != "the" and word != "to")
+  all_words = words.split(line)
+  typed = all_words.filter(word => word != "the" and word != "to")
   first = typed.first() else return :look
   operands = typed[1..]
   match first {
@@ -52,7 +54,8 @@ pub fn read_command(line: Str) -> Command {
     "words" => :vocabulary
     "hint" => :hint
     "help" => :help
-    "quit" => :quit
+    // Nothing is saved, so here even "the" and "to" count as more words.
+    "quit" => if all_words.size == 1 { :quit } else { fail Confusion.wordy_quit }
     // A request begins with a name, but a long line may be one whose name is misspelled.
     _ if Person.from_name(first) is not none or typed.size >= 4 => :say(words.read_sentence(typed))
     else => fail Confusion.unknown_command
