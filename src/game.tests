@@ -645,3 +645,11 @@ test "quit with more words costs nothing, and quit alone ends the day" {
   _ = game.respond("Quit!")
   expect game.ending() == :quit
 }
+
+test "a request with a colon, a semicolon or curly quotes is read like any other" {
+  var game = Game.new(1), plain = Game.new(1)
+  reply =
+    game.reply(each("Queen: vel nel paneri", "“Queen, vel nel paneri.”", "‘Queen; vel nel paneri’"))
+  expect reply == plain.reply("Queen, vel nel paneri")
+  expect reply.contains("[x] Have the Queen feed you.")
+}
