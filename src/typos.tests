@@ -97,3 +97,25 @@ test "no line gives up the crown but quit alone" (before: List<Token>, after: Li
     expect reply == ["To give up the crown, type 'quit' alone."] and game == Game.new(1)
   }
 }
+
+type Mark = Int where 0 <= it < 12
+type Gap = Int where 0 <= it < 6
+
+test "punctuation around the words of any line changes nothing" (marks: List<(Gap, Mark)>) {
+  line = each("Queen vel nel paneri", "Queen vol Abbot kosh panath", "go garden", "quit", "quit it")
+  typed = line.words().list()
+  var gaps: List<Text> = List.filled(typed.size + 1, "")
+  for (gap, mark) in marks {
+    gaps[gap % gaps.size].push_char(",.!?:;\"'“”‘’".char_list()[mark])
+  }
+
+  // A mark parts two words even without a space.
+  var marked = copy gaps[0]
+  for at, word in typed {
+    marked += word + if gaps[at + 1].is_empty() { " " } else { gaps[at + 1] }
+  }
+
+  var game = Game.new(1), plain = Game.new(1)
+  expect game.respond(marked) == plain.respond(line)
+  expect game == plain
+}
