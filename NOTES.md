@@ -74,8 +74,8 @@
 - An overheard ending that shows a mistaken belief is marked, so that you don't copy it.
 - An ending that doesn't exist, or a request to someone who isn't there, is never heard, and isn't a
   slip.
-- Case doesn't matter, and nor do "the", "to", hyphens, commas, full stops, `!`, `?` or straight
-  quotes. Any other mark is part of a word.
+- Case doesn't matter, and nor do "the", "to", hyphens, commas, full stops, colons, semicolons, `!`,
+  `?` or quotes, whether straight or curly. Any other mark is part of a word.
 - Only `quit` alone gives up the crown. With more words, even "the" or "to", it's refused and costs
   nothing. `listen` ignores extra words.
 - The closing scene shows mistaken ranks, but not mistaken friendships.

@@ -68,7 +68,10 @@ pub type Misreading =
 // that a linguist might put before an ending.
 pub fn split(line: Str) -> List<Text> {
   var plain = line.lower_ascii().replace("-", "")
-  for mark in [",", ".", "!", "?", "\"", "'"] { plain = plain.replace(mark, " ") }
+  for mark in [",", ".", "!", "?", ":", ";", "\"", "'", "“", "”", "‘", "’"] {
+    plain = plain.replace(mark, " ")
+  }
+
   plain.words().map(word => "{word}")
 }
 
