@@ -1,11 +1,7 @@
 # Notes
 
 ## Open questions
-- May a correct request leave a hearer with a new mistake? After `Dowager, vosh Queen kol panoth`,
-  the correct `Queen, vel nel paneri` restores the Queen alone, who then outranks the Dowager. For
-  now it may. It could restore everyone, which would make slips much easier to undo.
-- Should a suspicious courtier always speak up for the Baker? For now a correct request about him,
-  such as the third errand, puts him back at the bottom until the next clue, though the doubt stays.
+None.
 
 ## Rules that must always hold
 1. Every courtier speaks the same grammar, applied to the ranks and friendships that they believe in.
@@ -64,7 +60,9 @@
   can move him again. A request gives each hearer at most one, and doubts never fade.
 - A courtier who already believes what a slip implies doesn't notice it. It still counts as a slip.
 - A faultless request that contradicts a hearer puts the people in it back in their true places, for
-  that hearer, at no cost.
+  that hearer, at no cost. It restores only them, even if that leaves them misplaced against someone
+  else.
+- A correct request about the Baker puts him back at the bottom, and the hearer's doubt stays.
 - A courtier obeys unless they noticed a slip in the request, or are sulking. Nobody obeys the
   request that unmasks you.
 - Only a courtier who hears an insult to themselves sulks. That lasts an hour and a half, or until

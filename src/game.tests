@@ -653,3 +653,23 @@ test "a request with a colon, a semicolon or curly quotes is read like any other
   expect reply == plain.reply("Queen, vel nel paneri")
   expect reply.contains("[x] Have the Queen feed you.")
 }
+
+test "a correct request restores only those in it, even if that leaves them misplaced" {
+  var game = Game.new(1)
+  _ = game.respond("Dowager, vosh Queen kol panoth")
+  expect game.reply("Queen, vel nel paneri").contains("The Dowager and the Queen stand corrected.")
+  expect game.ends_with_belief(
+    "The Dowager and the Queen",
+    "King = Queen > Dowager > Marshal > Abbot > Falconer = Jester > Scribe > Baker",
+  )
+}
+
+test "a correct request about the Baker puts him back at the bottom, and the doubt stays" {
+  var game = Game.new(1)
+  _ = game.respond("Queen, val nel paneri")
+  expect game.ask(:queen, :pay, :baker).contains("The Dowager and the Queen stand corrected.")
+  for person in [Person.dowager, :queen] {
+    mind = game.court.mind(person)
+    expect mind.view == game.court.truth and mind.doubts == 1
+  }
+}
