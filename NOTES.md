@@ -10,7 +10,7 @@ None.
 4. A courtier who notices my slip takes it as an insult, a promotion or a clue, and speaks
    accordingly.
 5. I'm never punished for speaking correctly.
-6. I can win any day without a slip, just from what I overhear.
+6. In any dialect, I can win any day without a slip or a hint, just from what I overhear.
 7. A line that the game can't read costs me nothing.
 8. Until a courtier unmasks me, they never believe that anyone outranks the King but the Dowager or
    the Baker, whatever I say.
@@ -23,9 +23,35 @@ None.
     reports of them, except just those that it says they think better of.
 13. A request that could be true, and gives a hearer no clue, never talks them out of a rank that it
     declares.
+14. Breakfast settles the dialect. Given what the tutor says of the King, the Queen, the Dowager and
+    the Baker, every dialect that fits its lines spells every request the same way.
+15. A dialect changes only how things are said. The court takes each request just as it takes one
+    that declares the same things in the standard tongue.
 
 ## Other rules
-- The grammar is the same every day. The five hints in src/lessons.stet give all of it.
+- Without `--dialect`, the court speaks the standard tongue, which is the same every day. Its five
+  hints in src/lessons.stet give all of it.
+- A dialect's number alone decides it. It keeps the stems, the word order and the two people whom
+  each word compares, and an ending is still a vowel and then a tail. The number draws the rest:
+  - Either the vowel shows rank and the tail closeness, or the other way about, in every word.
+  - All words share the vowels, which come from a, e, i, o and u.
+  - The tails come from -l, -sh, -th, -nd, -st, -ri, -mo and -ya. The pronouns share one set and the
+    verbs have another, with no tail in both.
+  - "Me", "him or her" and the verbs may each be turned round, so that above and below change
+    places. "You" never is.
+  - One of feed, pay, advise, serenade and praise is irregular. It takes the pronouns' tails, and is
+    otherwise like any verb.
+- The opening says that there's a new dialect with one irregular verb, and no more. `words` and
+  `help` are the same as in the standard tongue.
+- Every dialect adds the same two lines to breakfast, so that their choice gives nothing away. They
+  compare no new pair of people, so the day's other talk is the same as in the standard tongue.
+- A dialect has six hints, which give all of it. The second is about the vowel and the third about
+  the tail, whichever shows rank. Only the sixth says which verb is irregular.
+- In a dialect, `tutor` leaves out the king's sentences until all six hints are taken. If it has any
+  slips to go over, it ends instead with "Take every hint, and I'll tell you what the king would
+  say."
+- A dialect's closing scene has a table of its endings, between the true friendships and the
+  mistaken ranks. Every row is measured as in the standard tongue, even for a word that's turned.
 - A slip is an ending that's untrue of the court as the real king left it, so there's always one
   right way to say a request, whoever is listening.
 - A slip never spreads by gossip. A courtier who heard one speaks differently, but that changes
@@ -70,8 +96,8 @@ None.
 - `fetch` brings a courtier in, and `dismiss` sends one out. Neither moves the King or the Baker.
   Courtiers also wander while you listen or speak, except those whom you've just named.
 - An overheard ending that shows a mistaken belief is marked, so that you don't copy it.
-- An ending that doesn't exist, or a request to someone who isn't there, is never heard, and isn't a
-  slip.
+- An ending that its word can't take, or a request to someone who isn't there, is never heard, and
+  isn't a slip. The reply to such an ending lists the word's six, in alphabetical order.
 - Case doesn't matter, and nor do "the", "to", hyphens, commas, full stops, colons, semicolons, `!`,
   `?` or quotes, whether straight or curly. Any other mark is part of a word.
 - Only `quit` alone gives up the crown. With more words, even "the" or "to", it's refused and costs
