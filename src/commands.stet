@@ -1,5 +1,6 @@
 // Reads what the player typed.
 import ./court { Room }
+import ./dialects { Dialect, standard }
 import ./grammar { Sentence }
 import ./people { Person }
 import ./words
@@ -35,7 +36,7 @@ fn read_destination(operands: [Text]) -> Command {
   :visit(Person.from_name(name) else fail Confusion.unknown_place)
 }
 
-pub fn read_command(line: Str) -> Command {
+pub fn read_command(line: Str, dialect: Dialect) -> Command {
   // A crash would cost the player the whole day.
   claim never panics
 
@@ -49,7 +50,7 @@ pub fn read_command(line: Str) -> Command {
     "listen" => :listen
     "notes" => :notes(operands.map(name => read_person(name)))
     "errands" => :errands
-    "say" => :say(words.read_sentence(operands))
+    "say" => :say(words.read_sentence(dialect, operands))
     "tutor" => :tutor
     "words" => :vocabulary
     "hint" => :hint
@@ -57,20 +58,27 @@ pub fn read_command(line: Str) -> Command {
     // Nothing is saved, so here even "the" and "to" count as more words.
     "quit" => if all_words.size == 1 { :quit } else { fail Confusion.wordy_quit }
     // A request begins with a name, but a long line may be one whose name is misspelled.
-    _ if Person.from_name(first) is not none or typed.size >= 4 => :say(words.read_sentence(typed))
+    _ if Person.from_name(first) is not none or typed.size >= 4 =>
+      :say(words.read_sentence(dialect, typed))
     else => fail Confusion.unknown_command
   }
 }
 
 test read_command {
-  ""                 => :look
-  "Go to the garden" => :go(:garden)
-  "notes king abbot" => :notes([:king, :abbot])
-  "go abbot"         => :visit(:abbot)
+  "", standard                 => :look
+  "Go to the garden", standard => :go(:garden)
+  "notes king abbot", standard => :notes([:king, :abbot])
+  "go abbot", standard         => :visit(:abbot)
 }
 
-expect read_command("go") fails :unknown_place
-expect read_command("go cellar") fails :unknown_place
-expect read_command("say Queen, vel nel paneri") == read_command("Queen, vel nel paneri")
-expect read_command("Quean, vel nel paneri") fails words.Misreading.unknown_person("quean")
-expect read_command("xyzzy") fails :unknown_command
+expect read_command("go", standard) fails :unknown_place
+expect read_command("go cellar", standard) fails :unknown_place
+
+expect read_command("say Queen, vel nel paneri", standard)
+  == read_command("Queen, vel nel paneri", standard)
+
+expect read_command("Quean, vel nel paneri", standard) fails words.Misreading.unknown_person(
+  "quean"
+)
+
+expect read_command("xyzzy", standard) fails :unknown_command

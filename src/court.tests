@@ -1,4 +1,5 @@
 import random
+import ./dialects { standard }
 import ./samples { feed, sample_view, sentence_of }
 import ./words
 
@@ -30,6 +31,8 @@ test "two courtiers speak differently if only one heard the slip" {
   var court = Court.new(sample_view(), rooms)
   hearings = court.proclaim(sentence_of("Queen, vel Abbot kesh panoth"), turn: 0)
   expect not hearings.any(hearing => hearing.hearer == :scribe)
-  expect words.spell(court.voice(feed(:abbot, :scribe, :abbot))) == "Scribe, vosh nash panath."
-  expect words.spell(court.voice(feed(:scribe, :abbot, :scribe))) == "Abbot, vesh nesh paneth."
+  expect words.spell(standard, court.voice(feed(:abbot, :scribe, :abbot)))
+    == "Scribe, vosh nash panath."
+  expect words.spell(standard, court.voice(feed(:scribe, :abbot, :scribe)))
+    == "Abbot, vesh nesh paneth."
 }

@@ -1,5 +1,6 @@
 // How the day ends, and what the player is told then.
 import ./court { Court }
+import ./dialects { Dialect }
 import ./grammar { Request }
 import ./layout { capitalize, lines_of }
 import ./people { Person, mention_all }
@@ -16,13 +17,13 @@ table honor(slip_count: Int) -> Str {
   else  => "He'll be sorting out who outranks whom until spring."
 }
 
-pub fn scene(ending: Ending, court: Court, slip_count: Int) -> List<Text> {
+pub fn scene(dialect: Dialect, ending: Ending, court: Court, slip_count: Int) -> List<Text> {
   match ending {
     :unmasked(accuser) => {
       request = Request { speaker: accuser, listener: :king, verb: :fetch, object: :baker }
       [
         "The {accuser.title} looks below the hat at last, and speaks to you as to a baker:",
-        "  \"{words.spell(court.voice(request))}\" ({words.translate(request)})",
+        "  \"{words.spell(dialect, court.voice(request))}\" ({words.translate(request)})",
         "You are unmasked. The guards are very nice about it, and ask after the rolls.",
       ]
     }

@@ -6,6 +6,7 @@ import ./chatter
 import ./commands { Command, Confusion, read_command }
 import ./court { Court, Room, is_present, open_rooms, spares_the_absent, upsets_nobody }
 import ./day
+import ./dialects { Dialect, standard }
 import ./endings { Ending }
 import ./errands { Errand, deal_errands }
 import ./grammar { Request, Sentence, Verb, is_grammatical }
@@ -22,6 +23,7 @@ import ./words { Misreading }
 
 pub type Game {
   seed: u32,
+  dialect: Dialect,
   court: Court,
   errands: List<Errand>,
   notes: List<Note>,
@@ -32,13 +34,13 @@ pub type Game {
 }
 
 // The same seed and the same lines always give the same day.
-pub fn Game.new(seed: u32) -> Game {
+pub fn Game.new(seed: u32, dialect: Dialect = standard) -> Game {
   claim every note in result.notes { is_faithful(note, result.court) }
 
   var rng = random.new(seed)
   court = Court.deal(edit rng)
   notes = chatter.breakfast_talk.map(request => overhear(court, request))
-  Game { seed, court, errands: deal_errands(edit rng), notes }
+  Game { seed, dialect, court, errands: deal_errands(edit rng), notes }
 }
 
 // An errand that's finished in the last turn still counts, unless it gave the player away.
@@ -73,7 +75,7 @@ pub fn Game.respond(edit self, line: Str) -> List<Text> {
   claim spares_the_absent(old @court, @court)
 
   // Everyone in the room hears a request, and just once. All that can follow is the end of a sulk.
-  claim if read_command(line) returns :say(sentence)
+  claim if read_command(line, @dialect) returns :say(sentence)
       and is_present(old @court, sentence.request.listener) {
     every person: Person {
       if is_present(old @court, person) {
@@ -89,7 +91,7 @@ pub fn Game.respond(edit self, line: Str) -> List<Text> {
   claim overhears_faithfully(old self, self)
 
   // A correct request is never punished, and a listener who is here and not sulking carries it out.
-  claim if read_command(line) returns :say(sentence)
+  claim if read_command(line, @dialect) returns :say(sentence)
       and is_grammatical(old @court.truth, sentence) {
     goes_unpunished(old self, self)
       and if is_willing(old self, sentence.request.listener) {
@@ -100,21 +102,21 @@ pub fn Game.respond(edit self, line: Str) -> List<Text> {
   }
 
   // A line that can't be read costs nothing, and nor does a request to someone who isn't there.
-  claim if read_command(line) fails _ { identical(self, old self) }
-  claim if read_command(line) returns :say(sentence)
+  claim if read_command(line, @dialect) fails _ { identical(self, old self) }
+  claim if read_command(line, @dialect) returns :say(sentence)
       and not is_present(old @court, sentence.request.listener) {
     identical(self, old self)
   }
 
   // Only a request can change anyone's mind, count as a slip or get an errand done.
-  claim if read_command(line) returns command and command is not :say(_) {
+  claim if read_command(line, @dialect) returns command and command is not :say(_) {
     @faulty_sentences == old @faulty_sentences
       and @errands == old @errands
       and every person: Person { @court.mind(person) == (old @court).mind(person) }
   }
 
   // The tutor keeps every faulty request that was heard, whether or not anyone noticed.
-  claim if read_command(line) returns :say(sentence)
+  claim if read_command(line, @dialect) returns :say(sentence)
       and is_present(old @court, sentence.request.listener)
       and not is_grammatical(old @court.truth, sentence) {
     @faulty_sentences == old @faulty_sentences + [sentence]
@@ -123,17 +125,17 @@ pub fn Game.respond(edit self, line: Str) -> List<Text> {
   // No line takes more than a quarter of an hour, and a request that's heard takes just that. To
   // look something up costs nothing, though a hint is counted.
   claim old @turn <= @turn <= old @turn + 1
-  claim if read_command(line) returns :say(sentence)
+  claim if read_command(line, @dialect) returns :say(sentence)
       and is_present(old @court, sentence.request.listener) {
     @turn == old @turn + 1
   }
 
-  claim if read_command(line) returns command and is_lookup(command) {
+  claim if read_command(line, @dialect) returns command and is_lookup(command) {
     identical(self, Game { ..old self, hints_taken: @hints_taken })
   }
 
   // Even a faulty request can't undo an errand, or do one that it didn't ask for.
-  claim if read_command(line) returns :say(sentence) {
+  claim if read_command(line, @dialect) returns :say(sentence) {
     @errands == old @errands or ticks_off(sentence.request, old @errands, @errands)
   }
 
@@ -141,12 +143,14 @@ pub fn Game.respond(edit self, line: Str) -> List<Text> {
   claim stops_at_unmasking(old self, self)
 
   // What's correct stays the same all day.
-  claim @court.truth == old @court.truth
+  claim @court.truth == old @court.truth and @dialect == old @dialect
 
-  command = read_command(line) catch problem {
+  command = read_command(line, @dialect) catch problem {
     return match problem {
       Confusion(confusion) => [confusion.advice()]
-      Misreading(misreading) => ["The tutor coughs over your words. {tutor.explain(misreading)}"]
+      Misreading(misreading) => [
+        "The tutor coughs over your words. {tutor.explain(@dialect, misreading)}",
+      ]
     }
   }
 
@@ -160,7 +164,10 @@ fn Game.epilogue(self, ending: Ending) -> List<Text> {
   done = @errands.count(errand => errand.is_done)
   score = "Day {@seed}: {done} of {@errands.size} errands by {day.clock(@turn)}, "
     + "with {slip_count.with_noun("slip", "slips")} and {@hints_taken.with_noun("hint", "hints")}."
-  endings.scene(ending, @court, slip_count) + [""] + endings.solution(@court) + ["", score]
+  endings.scene(@dialect, ending, @court, slip_count)
+    + [""]
+    + endings.solution(@court)
+    + ["", score]
 }
 
 fn Game.carry_out(edit self, command: Command) -> List<Text> {
@@ -230,7 +237,7 @@ fn Game.listen(edit self) -> List<Text> {
   heard = chatter.conversation(@court, @errands, @notes, edit rng)
   if heard.is_empty() { return ["There's nobody here to overhear."] }
   @notes.extend(heard)
-  heard.flat_map(note => note.lines()) + @pass_time(staying: [])
+  heard.flat_map(note => note.lines(@dialect)) + @pass_time(staying: [])
 }
 
 // Ends a turn that the player spent in one room. Meanwhile, a courtier may wander.
@@ -267,7 +274,7 @@ fn Game.reread(self, people: [Person]) -> List<Text> {
     return ["You've overheard nothing that involves {mention_all(people)}."]
   }
 
-  found.flat_map(note => note.lines())
+  found.flat_map(note => note.lines(@dialect))
 }
 
 fn Game.list_errands(self) -> List<Text> {

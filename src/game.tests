@@ -1,4 +1,5 @@
 import ./grammar { inflect }
+import ./samples { sample_dialect }
 import ./views { Tie }
 
 fn Game.reply(edit self, line: Str) -> Text { @respond(line).join("\n") }
@@ -95,7 +96,7 @@ test "a line that can't be read or said changes nothing" {
 // Makes the request without a slip.
 fn Game.ask(edit self, listener: Person, verb: Verb, object: Person) -> Text {
   request = Request { speaker: :king, listener, verb, object }
-  @reply(words.spell(inflect(@court.truth, request)))
+  @reply(words.spell(@dialect, inflect(@court.truth, request)))
 }
 
 test "fetching and dismissing change who is in earshot" {
@@ -221,14 +222,15 @@ test "the rules hold through a day of careless play" (seed: u32, moves: List<Mov
     if game.is_over() { break }
 
     before = copy game
-    reply = game.reply(if sentence is some(said) { words.spell(said) } else { "listen" })
+    reply =
+      game.reply(if sentence is some(said) { words.spell(game.dialect, said) } else { "listen" })
     expect game.court.truth == before.court.truth
 
     // Whatever was overheard is what its speaker believes, and reached the screen.
     for note in game.notes[before.notes.size..] {
       request = note.sentence.request
       expect note.sentence == inflect(game.court.mind(request.speaker).view, request)
-      expect reply.contains(words.spell(note.sentence))
+      expect reply.contains(words.spell(game.dialect, note.sentence))
     }
 
     is_slip = sentence is some(said)
@@ -672,4 +674,13 @@ test "a correct request about the Baker puts him back at the bottom, and the dou
     mind = game.court.mind(person)
     expect mind.view == game.court.truth and mind.doubts == 1
   }
+}
+
+test "the court speaks its dialect, and hears only that" {
+  var game = Game.new(1, sample_dialect)
+  opening = game.opening().join("\n")
+  expect opening.contains(`"King, vust nust mirumo."`)
+  expect opening.contains(`"Dowager, vund Baker kust dulust."`)
+  expect game.reply("Queen, vel nel paneri").contains("The -el of 'vel' means nothing.")
+  expect game.reply("Queen, vil nil paniri").contains("[x] Have the Queen feed you.")
 }

@@ -1,6 +1,6 @@
 // What the tutor will teach. The stems are free, but each hint gives away some of the puzzle.
 import ./grammar { Verb }
-import ./words { me_stem, tail, third_person_stem, vowel, you_stem }
+import ./words { me_stem, third_person_stem, you_stem }
 
 pub fn vocabulary() -> List<Text> {
   verbs = Verb.all.map(verb => "{verb.stem}- {verb.name}")
@@ -18,14 +18,11 @@ pub fn vocabulary() -> List<Text> {
 pub const hints: List<Text> = [
   "Every ending compares two people, and has two halves: a vowel, and then a tail. One half is "
     + "for rank, and the other is for closeness.",
-  "The vowel is for rank: {vowel(:above)} is above, {vowel(:level)} is level and "
-    + "{vowel(:below)} is below. But above whom?",
-  "The tail is for closeness. A pronoun has -{tail(:you, :close)} between friends and "
-    + "-{tail(:you, :distant)} otherwise. A verb has -{tail(:verb, :close)} between friends and "
-    + "-{tail(:verb, :distant)} otherwise.",
-  "'You' and 'him or her' are measured from the speaker, so {you_stem}{vowel(:above)}- means "
-    + "'you, who outrank me'. But 'me' is measured from the listener, so "
-    + "{me_stem}{vowel(:above)}- means 'me, who outranks you'.",
-  "The verb measures its object from the listener, so pan{vowel(:above)}- means 'feed one who "
-    + "outranks you'. For each errand, look up its pairs of people in your notes.",
+  "The vowel is for rank: a is above, e is level and o is below. But above whom?",
+  "The tail is for closeness. A pronoun has -l between friends and -sh otherwise. A verb has -ri "
+    + "between friends and -th otherwise.",
+  "'You' and 'him or her' are measured from the speaker, so va- means 'you, who outrank me'. But "
+    + "'me' is measured from the listener, so na- means 'me, who outranks you'.",
+  "The verb measures its object from the listener, so pana- means 'feed one who outranks you'. "
+    + "For each errand, look up its pairs of people in your notes.",
 ]

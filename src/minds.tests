@@ -1,3 +1,4 @@
+import ./dialects { standard }
 import ./grammar { inflect }
 import ./model { Belief }
 import ./samples { feed, sample_view, sentence_of }
@@ -9,7 +10,7 @@ fn Mind.hear_line(edit self, owner: Person, line: Str) -> Impression {
 }
 
 fn Mind.say(self, speaker: Person, listener: Person, object: Person) -> Text {
-  words.spell(inflect(@view, feed(speaker, listener, object)))
+  words.spell(standard, inflect(@view, feed(speaker, listener, object)))
 }
 
 fn readings(line: Str) -> List<Reading> {

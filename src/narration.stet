@@ -1,5 +1,6 @@
 // Tells the player how the room took a request.
 import ./court { Court, Hearing }
+import ./dialects { Dialect }
 import ./grammar { Sentence, Slot }
 import ./layout { capitalize }
 import ./minds { Reaction }
@@ -25,7 +26,7 @@ fn taken_as(reaction: Reaction) -> Text {
 }
 
 // Returns a line for each way that the words were taken, with all who took them that way.
-pub fn reactions(sentence: Sentence, hearings: [Hearing]) -> List<Text> {
+pub fn reactions(dialect: Dialect, sentence: Sentence, hearings: [Hearing]) -> List<Text> {
   var hearers_of = Map<Reaction, List<Person>>()
   for hearing in hearings {
     for reaction in hearing.reactions() {
@@ -36,7 +37,7 @@ pub fn reactions(sentence: Sentence, hearings: [Hearing]) -> List<Text> {
   // The words of a request about "me" all compare the same two people, so they can share a line.
   var words_taken = Map<(List<Person>, Text), List<Text>>()
   for reaction, hearers in hearers_of {
-    word = words.spell_word(sentence, reaction.slot)
+    word = words.spell_word(dialect, sentence, reaction.slot)
     words_taken.get_or_insert((hearers, taken_as(reaction)), []).push("'{word}'")
   }
 
@@ -51,12 +52,17 @@ pub fn reactions(sentence: Sentence, hearings: [Hearing]) -> List<Text> {
 
 // Returns a line for each word that was taken as a promotion or an insult, and isn't believed now
 // that the request is over. Those who have just seen through the swap are left out.
-pub fn second_thoughts(sentence: Sentence, hearings: [Hearing], after: Court) -> List<Text> {
+pub fn second_thoughts(
+  dialect: Dialect,
+  sentence: Sentence,
+  hearings: [Hearing],
+  after: Court,
+) -> List<Text> {
   var lines = List<Text>()
   for slot in Slot.all {
     hearers = hearings.filter(each => thinks_better(each, slot, after)).map(each => each.hearer)
     if hearers.is_empty() { continue }
-    lines.push("{they(hearers, "think")} better of '{words.spell_word(sentence, slot)}'.")
+    lines.push("{they(hearers, "think")} better of '{words.spell_word(dialect, sentence, slot)}'.")
   }
 
   lines

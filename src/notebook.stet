@@ -1,5 +1,6 @@
 // The tutor's record of all that the player has overheard.
 import ./court { Court }
+import ./dialects { Dialect }
 import ./grammar { Request, Sentence, Slot, expected_ending, is_grammatical }
 import ./people { Person }
 import ./slips { words_at_fault }
@@ -41,13 +42,13 @@ pub fn Note.reveals(self, a: Person, b: Person) -> Bool {
 const speaker_width = 10
 const speech_width = 39
 
-pub fn Note.lines(self) -> List<Text> {
+pub fn Note.lines(self, dialect: Dialect) -> List<Text> {
   request = @sentence.request
   speaker = "{request.speaker.title}:".pad_end(speaker_width)
-  speech = "\"{words.spell(@sentence)}\"".pad_end(speech_width)
+  speech = "\"{words.spell(dialect, @sentence)}\"".pad_end(speech_width)
   var lines: List<Text> = ["  {speaker}{speech}({words.translate(request)})"]
   if not @untrue.is_empty() {
-    untrue = @untrue.map(slot => "'{words.spell_word(@sentence, slot)}'").join(" or ")
+    untrue = @untrue.map(slot => "'{words.spell_word(dialect, @sentence, slot)}'").join(" or ")
     lines.push("  {" ".repeat(speaker_width)}^ Don't copy {untrue}, which your slips put there.")
   }
 

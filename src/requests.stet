@@ -44,12 +44,14 @@ fn Game.say(edit self, sentence: Sentence) -> List<Text> {
 
   before = copy @court
   hearings = @court.proclaim(sentence, @turn)
-  var lines: List<Text> = ["You say \"{words.spell(sentence)}\" ({words.translate(request)})"]
-  lines += narration.reactions(sentence, hearings)
-    + narration.second_thoughts(sentence, hearings, @court)
+  var lines: List<Text> = [
+    "You say \"{words.spell(@dialect, sentence)}\" ({words.translate(request)})",
+  ]
+  lines += narration.reactions(@dialect, sentence, hearings)
+    + narration.second_thoughts(@dialect, sentence, hearings, @court)
     + narration.moods(before, @court)
 
-  faults = tutor.name_faults(@court.truth, sentence)
+  faults = tutor.name_faults(@dialect, @court.truth, sentence)
   if not faults.is_empty() {
     @faulty_sentences.push(sentence)
     lines += @overhear_changes(before)
@@ -89,7 +91,7 @@ fn Game.overhear_changes(edit self, before: Court) -> List<Text> {
   heard = chatter.changed_talk(before, @court, edit rng)
   if heard.is_empty() { return [] }
   @notes.extend(heard)
-  ["", "At once, the talk changes:"] + heard.flat_map(note => note.lines()) + [""]
+  ["", "At once, the talk changes:"] + heard.flat_map(note => note.lines(@dialect)) + [""]
 }
 
 fn Game.obey(edit self, request: Request) -> List<Text> {
@@ -141,5 +143,5 @@ fn Game.take_effect(edit self, verb: Verb, object: Person) -> List<Text> {
 
 fn Game.review_slips(self) -> List<Text> {
   if @faulty_sentences.is_empty() { return ["\"Not a slip so far,\" says the tutor."] }
-  @faulty_sentences.flat_map(sentence => tutor.review(@court.truth, sentence))
+  @faulty_sentences.flat_map(sentence => tutor.review(@dialect, @court.truth, sentence))
 }

@@ -1,4 +1,5 @@
 // Values that several modules' tests share.
+import ./dialects { Dialect, standard }
 import ./grammar { Request, Sentence }
 import ./people { Person }
 import ./views { View }
@@ -29,4 +30,13 @@ pub fn feed(speaker: Person, listener: Person, object: Person) -> Request {
   Request { speaker, listener, verb: :feed, object }
 }
 
-pub fn sentence_of(line: Str) -> Sentence { words.read_sentence(words.split(line)) }
+// The vowel is i for close and u for distant. Only "me" is turned round, and pay is irregular.
+pub const sample_dialect = Dialect {
+  marks: :tail_for_rank([:i, :u], [:nd, :l, :st], [:mo, :ri, :ya]),
+  turns_me: true,
+  irregular: :pay,
+}
+
+pub fn sentence_of(line: Str, dialect: Dialect = standard) -> Sentence {
+  words.read_sentence(dialect, words.split(line))
+}

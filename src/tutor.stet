@@ -1,7 +1,8 @@
 // What the tutor whispers.
-import ./grammar { Sentence, Slot, Verb, inflect }
+import ./dialects { Dialect }
+import ./grammar { Sentence, Verb, inflect }
 import ./slips { Implication, falsehoods, words_at_fault }
-import ./views { Standing, Tie, View }
+import ./views { Standing, View }
 import ./words { Misreading }
 
 fn describe(implication: Implication) -> Text {
@@ -17,32 +18,28 @@ fn describe(implication: Implication) -> Text {
 }
 
 // Returns a line for each ending at fault, which names it and says what it implied.
-pub fn name_faults(truth: View, sentence: Sentence) -> List<Text> {
+pub fn name_faults(dialect: Dialect, truth: View, sentence: Sentence) -> List<Text> {
   claim result.size == words_at_fault(truth, sentence).size
 
   words_at_fault(truth, sentence).map(slot => {
-    ending = words.spell_ending(slot, sentence.ending(slot))
+    ending = words.spell_ending(dialect, sentence, slot)
     implied = falsehoods(truth, sentence, slot).map(each => describe(each)).join(", and that ")
-    "The -{ending} of '{words.spell_word(sentence, slot)}' implied that {implied}."
+    "The -{ending} of '{words.spell_word(dialect, sentence, slot)}' implied that {implied}."
   })
 }
 
 // Goes over a faulty sentence in full, and gives the right one.
-pub fn review(truth: View, sentence: Sentence) -> List<Text> {
+pub fn review(dialect: Dialect, truth: View, sentence: Sentence) -> List<Text> {
   right = inflect(truth, sentence.request)
-  ["You said \"{words.spell(sentence)}\""]
-    + name_faults(truth, sentence).map(fault => "  {fault}")
-    + ["  The king would say \"{words.spell(right)}\""]
-}
-
-fn list_endings(slot: Slot) -> Text {
-  Tie.all().map(tie => "-{words.spell_ending(slot, tie)}").sorted().join(", ")
+  ["You said \"{words.spell(dialect, sentence)}\""]
+    + name_faults(dialect, truth, sentence).map(fault => "  {fault}")
+    + ["  The king would say \"{words.spell(dialect, right)}\""]
 }
 
 const shapes = "'Abbot, v... Jester k... pan...' or 'Abbot, v... n... pan...'"
 
 // Says why a line can't be spoken.
-pub fn explain(misreading: Misreading) -> Text {
+pub fn explain(dialect: Dialect, misreading: Misreading) -> Text {
   claim never panics
 
   match misreading {
@@ -55,9 +52,10 @@ pub fn explain(misreading: Misreading) -> Text {
       "'{word}' is no verb. They are {Verb.all.map(verb => "{verb.stem}-").join(", ")}."
     }
     :no_ending(word) => "'{word}' needs an ending."
-    :unknown_ending(word, ending, slot) => {
-      kind = if slot == :verb { "verb" } else { "pronoun" }
-      "The -{ending} of '{word}' means nothing. A {kind} ends in one of {list_endings(slot)}."
+    :unknown_ending(word, ending, paradigm) => {
+      kind = if paradigm == :regular_verb { "verb" } else { "pronoun" }
+      endings = dialect.endings(paradigm).sorted().join(", ")
+      "The -{ending} of '{word}' means nothing. A {kind} ends in one of {endings}."
     }
   }
 }

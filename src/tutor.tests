@@ -1,8 +1,10 @@
+import ./dialects { standard }
 import ./grammar { Request }
 import ./people { Person }
 import ./samples { sample_view, sentence_of }
+import ./views { Tie }
 
-fn faults(line: Str) -> List<Text> { name_faults(sample_view(), sentence_of(line)) }
+fn faults(line: Str) -> List<Text> { name_faults(standard, sample_view(), sentence_of(line)) }
 
 test "the tutor names each ending at fault, and what it implied" {
   expect faults("Abbot, vosh Marshal kosh panari") == []
@@ -26,9 +28,10 @@ test "for every request, the tutor blames just the words that differ from the ki
       for pronoun in Tie.all() {
         for verb in Tie.all() {
           said = Sentence { request: right.request, you, object: pronoun, verb }
-          right_words = words.split(words.spell(right))
-          wrong_words = words.split(words.spell(said)).filter(word => not right_words.has(word))
-          blamed = name_faults(truth, said).map(fault => "{fault.split('\'').list()[1]}")
+          right_words = words.split(words.spell(standard, right))
+          wrong_words =
+            words.split(words.spell(standard, said)).filter(word => not right_words.has(word))
+          blamed = name_faults(standard, truth, said).map(fault => "{fault.split('\'').list()[1]}")
           expect blamed == wrong_words
         }
       }
@@ -37,7 +40,7 @@ test "for every request, the tutor blames just the words that differ from the ki
 }
 
 test "a review gives the right sentence" {
-  expect review(sample_view(), sentence_of("Jester, vosh nal lirari")) == [
+  expect review(standard, sample_view(), sentence_of("Jester, vosh nal lirari")) == [
     `You said "Jester, vosh nal lirari."`,
     "  The -osh of 'vosh' implied that the Jester is no friend to you.",
     `  The king would say "Jester, vol nal lirari."`,
@@ -45,6 +48,6 @@ test "a review gives the right sentence" {
 }
 
 test "an ending that doesn't exist is named too" {
-  expect explain(:unknown_ending("panel", "el", :verb))
+  expect explain(standard, :unknown_ending("panel", "el", :regular_verb))
     == "The -el of 'panel' means nothing. A verb ends in one of -ari, -ath, -eri, -eth, -ori, -oth."
 }

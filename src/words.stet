@@ -1,30 +1,18 @@
 // How sentences are spelled, and how a typed one is read.
 //
-// An ending is a vowel for rank, and then a tail for closeness. A sentence is "Abbot, vosh Jester
-// kol panoth", or "Abbot, vosh nash panath" if its object is the speaker.
+// In the standard tongue, a sentence is "Abbot, vosh Jester kol panoth", or "Abbot, vosh nash
+// panath" if its object is the speaker. A dialect has the same stems, with other endings.
+import ./dialects { Dialect, Paradigm }
 import ./grammar { Request, Sentence, Slot, Verb }
 import ./people { Person }
-import ./views { Closeness, Standing, Tie }
+import ./views { Tie }
 
 pub const you_stem = "v"
 pub const me_stem = "n"
 pub const third_person_stem = "k"
 
-pub table vowel(standing: Standing) -> Str {
-  :above => "a"
-  :level => "e"
-  :below => "o"
-}
-
-pub table tail(slot: Slot, closeness: Closeness) -> Str {
-  :you or :object | :close   => "l"
-  :you or :object | :distant => "sh"
-  :verb           | :close   => "ri"
-  :verb           | :distant => "th"
-}
-
-pub fn spell_ending(slot: Slot, tie: Tie) -> Text {
-  "{vowel(tie.standing)}{tail(slot, tie.closeness)}"
+pub fn spell_ending(dialect: Dialect, sentence: Sentence, slot: Slot) -> Text {
+  dialect.suffix(dialect.paradigm(sentence.request, slot), sentence.ending(slot)).spelling()
 }
 
 pub fn stem(request: Request, slot: Slot) -> Str {
@@ -35,16 +23,16 @@ pub fn stem(request: Request, slot: Slot) -> Str {
   }
 }
 
-pub fn spell_word(sentence: Sentence, slot: Slot) -> Text {
-  "{stem(sentence.request, slot)}{spell_ending(slot, sentence.ending(slot))}"
+pub fn spell_word(dialect: Dialect, sentence: Sentence, slot: Slot) -> Text {
+  "{stem(sentence.request, slot)}{spell_ending(dialect, sentence, slot)}"
 }
 
-pub fn spell(sentence: Sentence) -> Text {
+pub fn spell(dialect: Dialect, sentence: Sentence) -> Text {
   request = sentence.request
   name = if request.object == request.speaker { "" } else { "{request.object.title} " }
-  you = spell_word(sentence, :you)
-  object = spell_word(sentence, :object)
-  "{request.listener.title}, {you} {name}{object} {spell_word(sentence, :verb)}."
+  you = spell_word(dialect, sentence, :you)
+  object = spell_word(dialect, sentence, :object)
+  "{request.listener.title}, {you} {name}{object} {spell_word(dialect, sentence, :verb)}."
 }
 
 // The request in English, which has no way to show the endings.
@@ -62,7 +50,7 @@ pub type Misreading =
   | wrong_pronoun(word: Text, expected_stem: Text)
   | unknown_verb(Text)
   | no_ending(word: Text)
-  | unknown_ending(word: Text, ending: Text, slot: Slot)
+  | unknown_ending(word: Text, ending: Text, paradigm: Paradigm)
 
 // Splits a line into lower-case words. The commonest punctuation is ignored, and so is the hyphen
 // that a linguist might put before an ending.
@@ -81,21 +69,21 @@ fn read_name(word: Str) -> Person {
   person
 }
 
-fn read_ending(word: Str, word_stem: Str, slot: Slot) -> Tie {
+fn read_ending(dialect: Dialect, word: Str, word_stem: Str, paradigm: Paradigm) -> Tie {
   ending = word.strip_prefix(word_stem) else fail Misreading.wrong_pronoun(word, word_stem)
   if ending.is_empty() { fail Misreading.no_ending(word) }
-  Tie.all().first_where(tie => spell_ending(slot, tie) == ending)
-    else fail Misreading.unknown_ending(word, ending, slot)
+  Tie.all().first_where(tie => dialect.suffix(paradigm, tie).spelling() == ending)
+    else fail Misreading.unknown_ending(word, ending, paradigm)
 }
 
 // Reads the words of a sentence that the player typed.
-pub fn read_sentence(words: [Text]) -> Sentence {
+pub fn read_sentence(dialect: Dialect, words: [Text]) -> Sentence {
   claim if succeeds { result.request.speaker == :king }
 
   has_name = words.size == 5
   if not has_name and words.size != 4 { fail Misreading.wrong_shape }
   listener = read_name(words[0])
-  you = read_ending(words[1], you_stem, :you)
+  you = read_ending(dialect, words[1], you_stem, :you)
 
   // Someone who leaves out a name or its pronoun needs to see the shape, and not the stem for "me".
   if not has_name
@@ -106,7 +94,8 @@ pub fn read_sentence(words: [Text]) -> Sentence {
   object = if has_name { read_name(words[2]) } else { Person.king }
   if object == listener { fail Misreading.names_the_listener_twice }
   object_stem = if has_name { third_person_stem } else { me_stem }
-  object_ending = read_ending(words[words.size - 2], object_stem, :object)
+  object_paradigm: Paradigm = if has_name { :third_person } else { :me }
+  object_ending = read_ending(dialect, words[words.size - 2], object_stem, object_paradigm)
 
   verb_word = words[words.size - 1]
   verb = Verb.all.first_where(known => verb_word.starts_with(known.stem))
@@ -115,6 +104,6 @@ pub fn read_sentence(words: [Text]) -> Sentence {
     request: Request { speaker: :king, listener, verb, object },
     you,
     object: object_ending,
-    verb: read_ending(verb_word, verb.stem, :verb),
+    verb: read_ending(dialect, verb_word, verb.stem, dialect.verb_paradigm(verb)),
   }
 }

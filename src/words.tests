@@ -1,8 +1,9 @@
+import ./dialects { standard }
 import ./grammar { inflect }
-import ./samples { feed, sample_view, sentence_of }
+import ./samples { feed, sample_dialect, sample_view, sentence_of }
 
 fn said(speaker: Person, listener: Person, object: Person) -> Text {
-  spell(inflect(sample_view(), feed(speaker, listener, object)))
+  spell(standard, inflect(sample_view(), feed(speaker, listener, object)))
 }
 
 test said {
@@ -17,6 +18,7 @@ test said {
 }
 
 test "every sentence that the King could say reads back as it was spelled" {
+  dialect = each(standard, sample_dialect)
   ties = Tie.all()
   listener = each(Person.all.filter(person => person != :king))
   for object in Person.all.filter(person => person != listener) {
@@ -24,7 +26,7 @@ test "every sentence that the King could say reads back as it was spelled" {
       request = Request { speaker: :king, listener, verb, object }
       for at, tie in ties {
         sentence = Sentence { request, you: tie, object: ties[(at + 1) % 6], verb: ties[5 - at] }
-        expect sentence_of(spell(sentence)) == sentence
+        expect sentence_of(spell(dialect, sentence), dialect) == sentence
       }
     }
   }
@@ -48,5 +50,17 @@ test "a line that isn't a sentence says what's wrong with it" {
   expect sentence_of("Queen, vel nel bakeri") fails :unknown_verb("bakeri")
   expect sentence_of("Queen, vel nel pan") fails :no_ending("pan")
   expect sentence_of("Queen, veri nel paneri") fails :unknown_ending("veri", "eri", :you)
-  expect sentence_of("Queen, vel nel panel") fails :unknown_ending("panel", "el", :verb)
+  expect sentence_of("Queen, vel nel panel") fails :unknown_ending("panel", "el", :regular_verb)
 }
+
+fn in_sample_dialect(line: Str) -> Text { spell(sample_dialect, sentence_of(line)) }
+
+// The King can't address himself, so the Dowager's line at breakfast is said to her here.
+test in_sample_dialect {
+  "Queen, vel nel paneri"           => "Queen, vil nil paniri."
+  "Dowager, vosh nash mirath"       => "Dowager, vust nust mirumo."
+  "Dowager, vash Baker kosh duloth" => "Dowager, vund Baker kust dulust."
+}
+
+expect sample_dialect.endings(:me) == ["-ist", "-ust", "-il", "-ul", "-ind", "-und"]
+expect standard.endings(:you) == ["-al", "-ash", "-el", "-esh", "-ol", "-osh"]

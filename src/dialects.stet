@@ -1,0 +1,75 @@
+// Which ending says what, in the standard tongue or in a dialect of it.
+//
+// The rest of the game works with ties, which are always measured as in the standard tongue. A
+// dialect comes in only where a word is spelled or read.
+import ./grammar { Request, Slot, Verb }
+import ./views { Tie, opposite }
+
+pub type Vowel = a | e | i | o | u
+pub type Tail = l | sh | th | nd | st | ri | mo | ya
+
+// A word's ending, as it sounds.
+pub data Suffix { vowel: Vowel, tail: Tail }
+
+pub fn Suffix.spelling(self) -> Text { "{@vowel.name}{@tail.name}" }
+
+// The marks for rank go above, level, below. Those for closeness go close, distant.
+pub type Marks =
+  | vowel_for_rank(vowels: [Vowel; 3], pronoun_tails: [Tail; 2], verb_tails: [Tail; 2])
+  | tail_for_rank(vowels: [Vowel; 2], pronoun_tails: [Tail; 3], verb_tails: [Tail; 3])
+
+pub data Dialect {
+  marks: Marks,
+  // In a word that's turned, above and below change places.
+  turns_me: Bool = false,
+  turns_third_person: Bool = false,
+  turns_verbs: Bool = false,
+  irregular: Verb? = none,  // Only the standard tongue has none.
+}
+
+pub const standard = Dialect { marks: :vowel_for_rank([:a, :e, :o], [:l, :sh], [:ri, :th]) }
+
+// The kinds of word that can have different endings.
+pub type Paradigm = you | me | third_person | regular_verb | irregular_verb
+
+pub fn Dialect.verb_paradigm(self, verb: Verb) -> Paradigm {
+  if @irregular == verb { :irregular_verb } else { :regular_verb }
+}
+
+pub fn Dialect.paradigm(self, request: Request, slot: Slot) -> Paradigm {
+  match slot {
+    :you => :you
+    :object => if request.object == request.speaker { :me } else { :third_person }
+    :verb => @verb_paradigm(request.verb)
+  }
+}
+
+pub fn Dialect.is_turned(self, paradigm: Paradigm) -> Bool {
+  match paradigm {
+    :you => false
+    :me => @turns_me
+    :third_person => @turns_third_person
+    :regular_verb | :irregular_verb => @turns_verbs
+  }
+}
+
+pub fn Dialect.suffix(self, paradigm: Paradigm, tie: Tie) -> Suffix {
+  rank = Int(if @is_turned(paradigm) { opposite(tie.standing) } else { tie.standing })
+  closeness = Int(tie.closeness)
+  has_verb_tail = paradigm == :regular_verb
+  match @marks {
+    :vowel_for_rank(vowels, pronoun_tails, verb_tails) => Suffix {
+      vowel: vowels[rank],
+      tail: if has_verb_tail { verb_tails[closeness] } else { pronoun_tails[closeness] },
+    }
+    :tail_for_rank(vowels, pronoun_tails, verb_tails) => Suffix {
+      vowel: vowels[closeness],
+      tail: if has_verb_tail { verb_tails[rank] } else { pronoun_tails[rank] },
+    }
+  }
+}
+
+// Returns a word's six endings as in "-al": close and then distant, for above, level and below.
+pub fn Dialect.endings(self, paradigm: Paradigm) -> List<Text> {
+  Tie.all().map(tie => "-{@suffix(paradigm, tie).spelling()}")
+}
