@@ -2,6 +2,7 @@
 //
 // The rest of the game works with ties, which are always measured as in the standard tongue. A
 // dialect comes in only where a word is spelled or read.
+import random
 import ./grammar { Request, Slot, Verb }
 import ./views { Tie, opposite }
 
@@ -18,16 +19,47 @@ pub type Marks =
   | vowel_for_rank(vowels: [Vowel; 3], pronoun_tails: [Tail; 2], verb_tails: [Tail; 2])
   | tail_for_rank(vowels: [Vowel; 2], pronoun_tails: [Tail; 3], verb_tails: [Tail; 3])
 
+// The standard tongue has no number and no irregular verb, and every other dialect has both.
 pub data Dialect {
+  number: u32? = none,
   marks: Marks,
   // In a word that's turned, above and below change places.
   turns_me: Bool = false,
   turns_third_person: Bool = false,
   turns_verbs: Bool = false,
-  irregular: Verb? = none,  // Only the standard tongue has none.
+  irregular: Verb? = none,
 }
 
 pub const standard = Dialect { marks: :vowel_for_rank([:a, :e, :o], [:l, :sh], [:ri, :th]) }
+
+pub fn Dialect.is_standard(self) -> Bool { @number is none }
+
+const may_be_irregular: List<Verb> = [:feed, :pay, :advise, :serenade, :praise]
+
+// Players come back to a dialect by its number, so these draws have to stay as they are.
+pub fn draw(number: u32) -> Dialect {
+  var rng = random.new(number)
+  vowels = rng.sample(Vowel.all, 3)
+  tails = rng.sample(Tail.all, 6)
+  marks: Marks = if rng.chance(0.5) {
+    :vowel_for_rank([vowels[0], vowels[1], vowels[2]], [tails[0], tails[1]], [tails[2], tails[3]])
+  } else {
+    :tail_for_rank(
+      [vowels[0], vowels[1]],
+      [tails[0], tails[1], tails[2]],
+      [tails[3], tails[4], tails[5]],
+    )
+  }
+
+  Dialect {
+    number,
+    marks,
+    turns_me: rng.chance(0.5),
+    turns_third_person: rng.chance(0.5),
+    turns_verbs: rng.chance(0.5),
+    irregular: may_be_irregular[rng.below(may_be_irregular.size)],
+  }
+}
 
 // The kinds of word that can have different endings.
 pub type Paradigm = you | me | third_person | regular_verb | irregular_verb

@@ -33,7 +33,7 @@ pub type Game {
   has_quit: Bool = false,
 }
 
-// The same seed and the same lines always give the same day.
+// The same seed, dialect and lines always give the same day.
 pub fn Game.new(seed: u32, dialect: Dialect = standard) -> Game {
   claim every note in result.notes { is_faithful(note, result.court) }
 
@@ -60,7 +60,9 @@ pub fn Game.ending(self) -> Ending? {
 pub fn Game.is_over(self) -> Bool { @ending() is not none }
 
 pub fn Game.opening(self) -> List<Text> {
+  news: List<Text> = if @dialect.is_standard() { [] } else { ["", story.new_dialect] }
   lines_of(story.introduction)
+    + news
     + [""]
     + @reread([])
     + [""]
@@ -162,7 +164,8 @@ pub fn Game.respond(edit self, line: Str) -> List<Text> {
 fn Game.epilogue(self, ending: Ending) -> List<Text> {
   slip_count = @faulty_sentences.sum(sentence => words_at_fault(@court.truth, sentence).size)
   done = @errands.count(errand => errand.is_done)
-  score = "Day {@seed}: {done} of {@errands.size} errands by {day.clock(@turn)}, "
+  in_dialect = if @dialect.number is some(number) { " in dialect {number}" } else { "" }
+  score = "Day {@seed}{in_dialect}: {done} of {@errands.size} errands by {day.clock(@turn)}, "
     + "with {slip_count.with_noun("slip", "slips")} and {@hints_taken.with_noun("hint", "hints")}."
   endings.scene(@dialect, ending, @court, slip_count)
     + [""]

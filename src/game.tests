@@ -684,3 +684,27 @@ test "the court speaks its dialect, and hears only that" {
   expect game.reply("Queen, vel nel paneri").contains("The -el of 'vel' means nothing.")
   expect game.reply("Queen, vil nil paniri").contains("[x] Have the Queen feed you.")
 }
+
+test "only breakfast gives the dialect away, and not the rest of the opening, words or help" (
+  number: u32,
+) {
+  var game = Game.new(1, dialects.draw(number)), plain = Game.new(1)
+  expect game.respond("words") == plain.respond("words")
+  expect game.respond("help") == plain.respond("help")
+
+  (talk, plain_talk) = (game.reread([]), plain.reread([]))
+  var rest = game.opening().filter(row => not talk.has(row) and row != "")
+  news = rest.find("The court has a new dialect, with one irregular verb.") else panic("no news")
+  _ = rest.remove(news)
+  expect rest == plain.opening().filter(row => not plain_talk.has(row) and row != "")
+}
+
+test "an ending that the word can't take gets a list of those that it can" {
+  var game = Game.new(1, sample_dialect)
+  expect game.reply("Queen, vil nil duliri")
+    == "The tutor coughs over your words. The -iri of "
+      + "'duliri' means nothing. That word ends in one of -il, -ind, -ist, -ul, -und, -ust."
+  expect game.reply("Queen, vil nil panil")
+    .ends_with("That word ends in one of -imo, -iri, -iya, -umo, -uri, -uya.")
+  expect game == Game.new(1, sample_dialect)
+}

@@ -2,6 +2,7 @@
 import cli
 import io
 import printf
+import ./dialects
 import ./game { Game }
 import ./layout
 
@@ -10,10 +11,11 @@ const random_seeds = 100_000
 
 // Play a baker who wears the king's hat for a day, and has to talk like him.
 data Options {
-  seed: u32?,  // play the day with this number, and not a random one
+  seed: u32?,     // play the day with this number, and not a random one
+  dialect: u32?,  // speak the dialect with this number, and not the standard tongue
 }
 
-Options is cli.Cli { seed as "--seed N" }
+Options is cli.Cli { seed as "--seed N", dialect as "--dialect N" }
 
 // The tutor quotes words back, and a stray arrow key would put an escape sequence in one.
 fn print_lines(lines: [Text]) {
@@ -27,7 +29,8 @@ fn print_lines(lines: [Text]) {
 fn main() -> u8 {
   options = cli.read<Options>("crown") catch e { return cli.report(e) }
   seed = options.seed else u32(Random.below(random_seeds))
-  var game = Game.new(seed), input = io.stdin()
+  dialect = options.dialect.map(number => dialects.draw(number)) else dialects.standard
+  var game = Game.new(seed, dialect), input = io.stdin()
   print_lines(game.opening())
   while not game.is_over() {
     line = input.read_line() else break

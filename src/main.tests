@@ -33,3 +33,22 @@ test "a typed escape sequence isn't sent back to the terminal" with scenarios {
     expect stdout.contains("[avel") and not stdout.contains("\u{1b}")
   })
 }
+
+test "a dialect's number has the range of a seed, and needs no seed" with scenarios {
+  with_program(() => {
+    for number in ["x", "-1", "4294967296"] {
+      refused = run_command("--dialect {number}")
+      expect refused.exit_code == 2 and refused.stdout == ""
+      expect refused.stderr == run_command("--seed {number}").stderr.replace("seed", "dialect")
+    }
+
+    for number in ["0", "7", "4294967295"] {
+      played = run_command("--dialect {number}", input: "quit\n")
+      expect played.exit_code == 0
+      expect played.stdout.contains(" in dialect {number}: 0 of 8 errands")
+    }
+
+    expect run_command("--seed 1 --dialect 7", input: "quit\n").stdout
+      .ends_with("\nDay 1 in dialect 7: 0 of 8 errands by 8:00, with 0 slips and 0 hints.\n\n")
+  })
+}

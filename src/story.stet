@@ -17,6 +17,8 @@ pub const introduction = """
   ears. Start now, for here is breakfast."
   """
 
+pub const new_dialect = "The court has a new dialect, with one irregular verb."
+
 pub const first_steps = """
   Type a request as the Queen does, with the endings that a king would use. To
   hear more first, type 'listen'. There are also 'words', 'hint' and 'help'.

@@ -53,9 +53,14 @@ pub fn explain(dialect: Dialect, misreading: Misreading) -> Text {
     }
     :no_ending(word) => "'{word}' needs an ending."
     :unknown_ending(word, ending, paradigm) => {
-      kind = if paradigm == :regular_verb { "verb" } else { "pronoun" }
+      kind = match paradigm {
+        _ if not dialect.is_standard() => "That word"
+        :you | :me | :third_person => "A pronoun"
+        :regular_verb | :irregular_verb => "A verb"
+      }
+
       endings = dialect.endings(paradigm).sorted().join(", ")
-      "The -{ending} of '{word}' means nothing. A {kind} ends in one of {endings}."
+      "The -{ending} of '{word}' means nothing. {kind} ends in one of {endings}."
     }
   }
 }
