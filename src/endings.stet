@@ -1,7 +1,7 @@
 // How the day ends, and what the player is told then.
 import ./court { Court }
-import ./dialects { Dialect }
-import ./grammar { Request }
+import ./dialects { Dialect, Paradigm }
+import ./grammar { Request, Verb }
 import ./layout { capitalize, lines_of }
 import ./people { Person, mention_all }
 import ./story
@@ -53,13 +53,44 @@ fn friendships(view: View) -> Text {
   pairs.join(", ")
 }
 
+const label_width = 22
+
+// Lays out a label and six cells, which go close and distant in turn.
+fn table_row(label: Str, cells: [Text]) -> Text {
+  pairs = cells.chunks(2).map(pair => pair[0].pad_end(7) + pair[1].pad_end(9))
+  "  {label.pad_end(label_width)}{pairs.join("").trim_end()}"
+}
+
+fn table_of_endings(dialect: Dialect, irregular: Verb) -> List<Text> {
+  rows: List<(Text, Paradigm)> = [
+    ("you", :you),
+    ("me", :me),
+    ("him or her", :third_person),
+    ("regular verbs", :regular_verb),
+    ("{irregular.name} (irregular)", :irregular_verb),
+  ]
+  [
+    "The endings of the dialect, by where each word places one person:",
+    table_row("", ["above", "", "level", "", "below", ""]),
+    table_row("", ["close", "distant", "close", "distant", "close", "distant"]),
+  ]
+    + rows.map(((label, paradigm)) => table_row(label, dialect.endings(paradigm)))
+    + [
+      "  'You' places the listener against the speaker.",
+      "  'Me' places the speaker against the listener.",
+      "  'Him or her' places the person named against the speaker.",
+      "  A verb places its object against the listener.",
+    ]
+}
+
 // Gives away the puzzle's answer, and shows what the player's slips have made of it.
-pub fn solution(court: Court) -> List<Text> {
+pub fn solution(dialect: Dialect, court: Court) -> List<Text> {
   var lines: List<Text> = [
     "The true order of the court, and its friendships:",
     "  {ladder(court.truth)}",
     "  {friendships(court.truth)}",
   ]
+  if dialect.irregular is some(verb) { lines += table_of_endings(dialect, verb) }
   for order, believers in Person.all.group_by(person => ladder(court.mind(person).view)) {
     if order == ladder(court.truth) { continue }
     lines += ["{capitalize(mention_all(believers))} will go to bed believing:", "  {order}"]

@@ -169,7 +169,7 @@ fn Game.epilogue(self, ending: Ending) -> List<Text> {
     + "with {slip_count.with_noun("slip", "slips")} and {@hints_taken.with_noun("hint", "hints")}."
   endings.scene(@dialect, ending, @court, slip_count)
     + [""]
-    + endings.solution(@court)
+    + endings.solution(@dialect, @court)
     + ["", score]
 }
 

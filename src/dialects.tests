@@ -1,0 +1,90 @@
+// Plays days in dialects, and checks the screen against the closing table.
+import ./game { Game }
+import ./phrasebook { look_up, read_table }
+import ./samples { sample_dialect }
+
+fn reply(edit game: Game, line: Str) -> Text { game.respond(line).join("\n") }
+
+// An overheard line is padded, so that its English lines up.
+fn unpadded(lines: [Text]) -> List<Text> {
+  lines.map(line => line.words().map(word => "{word}").join(" "))
+}
+
+test "the table follows the true friendships, and says who is compared with whom" {
+  var game = Game.new(1, sample_dialect)
+  _ = game.respond("Queen, vist nil paniri")
+  closing = game.respond("quit")
+  expect closing[4].starts_with("  King+Queen, ")
+  expect closing[5..17] == [
+    "The endings of the dialect, by where each word places one person:",
+    "                        above           level           below",
+    "                        close  distant  close  distant  close  distant",
+    "  you                   -ind   -und     -il    -ul      -ist   -ust",
+    "  me                    -ist   -ust     -il    -ul      -ind   -und",
+    "  him or her            -ind   -und     -il    -ul      -ist   -ust",
+    "  regular verbs         -imo   -umo     -iri   -uri     -iya   -uya",
+    "  pay (irregular)       -ind   -und     -il    -ul      -ist   -ust",
+    "  'You' places the listener against the speaker.",
+    "  'Me' places the speaker against the listener.",
+    "  'Him or her' places the person named against the speaker.",
+    "  A verb places its object against the listener.",
+  ]
+  expect closing[17] == "The Dowager and the Queen will go to bed believing:"
+}
+
+test "the table translates the standard tongue" {
+  book = look_up(sample_dialect)
+  expect book.translate("Queen, vel nel paneri") == "Queen, vil nil paniri"
+  expect book.translate("King, vosh nash mirath") == "King, vust nust mirumo"
+  expect book.translate("Dowager, vash Baker kosh duloth") == "Dowager, vund Baker kust dulust"
+}
+
+test "the seed decides the court and the errands, and the dialect's number decides the table" {
+  var game = Game.new(1, draw(7)), plain = Game.new(1), next_day = Game.new(2, draw(7))
+  expect game.respond("errands") == plain.respond("errands")
+  book = look_up(draw(7))
+  expect unpadded(game.opening().filter(row => row.ends_with(")")))[..5]
+    == unpadded(plain.respond("notes")[..5].map(row => book.translate(row)))
+
+  (closing, plain_closing) = (game.respond("quit"), plain.respond("quit"))
+  expect closing[..5] == plain_closing[..5]
+  expect closing.last() == "Day 1 in dialect 7: 0 of 8 errands by 8:00, with 0 slips and 0 hints."
+  expect read_table(next_day.respond("quit")) == book
+
+  // The standard tongue has no table.
+  expect plain_closing[5..] == ["", "Day 1: 0 of 8 errands by 8:00, with 0 slips and 0 hints."]
+}
+
+test "a translated request does its errand, and a translated clue unmasks the player" {
+  dialect = draw(u32(each(1..=100)))
+  book = look_up(dialect)
+  var game = Game.new(1, dialect), careless = Game.new(1, dialect), last = ""
+  expect reply(edit game, book.translate("Queen, vel nel paneri"))
+    .contains("[x] Have the Queen feed you.")
+  expect reply(edit game, "quit").ends_with("1 of 8 errands by 8:15, with 0 slips and 0 hints.")
+
+  for _ in 0..3 {
+    last = reply(edit careless, book.translate("Queen, val nol panori"))
+  }
+
+  expect careless.ending() == :unmasked(:dowager)
+  expect last.contains(book.translate(`"King, vosh Baker kosh tavath."`))
+}
+
+fn list_of(row: [Text]) -> Text {
+  "That word ends in one of {row.sorted().map(ending => "-{ending}").join(", ")}."
+}
+
+test "a regular ending on the irregular verb isn't heard, and costs nothing" {
+  dialect = draw(u32(each(1..=100)))
+  book = look_up(dialect)
+  var game = Game.new(1, dialect)
+  for ending in book.rows[3] {
+    line = book.translate("Queen, vel nel ") + book.irregular_stem + ending
+    expect reply(edit game, line).ends_with(list_of(book.rows[4]))
+  }
+
+  expect reply(edit game, "Queen, vex nex panex").ends_with(list_of(book.rows[0]))
+  expect game == Game.new(1, dialect)
+  expect reply(edit game, "tutor").contains("Not a slip so far,\" says the tutor.\n\n[8:00,")
+}
