@@ -1,6 +1,7 @@
 // Chooses what the courtiers talk about. How they say it is up to `Court.voice`.
 import random { Rng }
 import ./court { Court, is_present }
+import ./dialects { Dialect }
 import ./errands { Errand }
 import ./grammar { Request, Slot, Verb }
 import ./notebook { Note, is_faithful, overhear }
@@ -17,6 +18,20 @@ pub const breakfast_talk: List<Request> = [
   Request { speaker: :queen, listener: :king, verb: :serenade, object: :queen },
   Request { speaker: :dowager, listener: :king, verb: :praise, object: :dowager },
 ]
+
+// If the tail shows rank, those five can leave a dialect open. Only pay looks down, and it may be
+// the irregular verb. Advise and serenade are only level, so if one of them is irregular, nothing
+// shows whether the verbs are turned. Here they both look down.
+//
+// These compare no new pair of people, since that would change what `conversation` picks later.
+const second_helpings: List<Request> = [
+  Request { speaker: :queen, listener: :dowager, verb: :advise, object: :king },
+  Request { speaker: :queen, listener: :dowager, verb: :serenade, object: :queen },
+]
+
+pub fn breakfast(dialect: Dialect) -> List<Request> {
+  if dialect.is_standard() { breakfast_talk } else { breakfast_talk + second_helpings }
+}
 
 // Returns a request for each speaker, listener and object that the player could now overhear.
 fn possible_talk(court: Court, edit rng: Rng) -> List<Request> {

@@ -39,7 +39,7 @@ pub fn Game.new(seed: u32, dialect: Dialect = standard) -> Game {
 
   var rng = random.new(seed)
   court = Court.deal(edit rng)
-  notes = chatter.breakfast_talk.map(request => overhear(court, request))
+  notes = chatter.breakfast(dialect).map(request => overhear(court, request))
   Game { seed, dialect, court, errands: deal_errands(edit rng), notes }
 }
 

@@ -76,3 +76,31 @@ pub fn Phrasebook.translate(self, line: Str) -> Text {
 
   parts.join(" ")
 }
+
+// An overheard word, which places `person` against `other`.
+pub data Overheard { stem: Text, ending: Text, person: Text, other: Text }
+
+// Reads a line such as `  Queen:  "King, vel Dowager kash panath."  (feed the Dowager)`. Any other
+// line has no such words.
+pub fn words_overheard(line: Str) -> List<Overheard> {
+  [label, speech, _] = line.split('"').list() else return []
+  speaker = label.trim().strip_suffix(":") else return []
+  parts = speech.replace(",", "").replace(".", "")
+  placings = match parts.words().list() {
+    [listener, you, me, verb] => [
+      (you, 1, listener, speaker),
+      (me, 1, speaker, listener),
+      (verb, 3, speaker, listener),
+    ]
+    [listener, you, object, pronoun, verb] => [
+      (you, 1, listener, speaker),
+      (pronoun, 1, object, speaker),
+      (verb, 3, object, listener),
+    ]
+    else => panic("a sentence has four or five words")
+  }
+
+  placings.map(((word, stem_size, person, other)) => {
+    Overheard { stem: word[..stem_size], ending: word[stem_size..], person, other }
+  })
+}
