@@ -287,6 +287,7 @@ fn Game.list_errands(self) -> List<Text> {
 
 // Returns the next hint, after those that were given before.
 fn Game.hint(edit self) -> List<Text> {
-  if @hints_taken < lessons.hints.size { @hints_taken += 1 }
-  List.filled_by(@hints_taken, at => "Hint {at + 1} of {lessons.hints.size}: {lessons.hints[at]}")
+  hints = lessons.hints(@dialect)
+  if @hints_taken < hints.size { @hints_taken += 1 }
+  List.filled_by(@hints_taken, at => "Hint {at + 1} of {hints.size}: {hints[at]}")
 }
