@@ -88,3 +88,37 @@ test "a regular ending on the irregular verb isn't heard, and costs nothing" {
   expect game == Game.new(1, dialect)
   expect reply(edit game, "tutor").contains("Not a slip so far,\" says the tutor.\n\n[8:00,")
 }
+
+test "the tutor names a slip at once, but gives the king's sentence only after six hints" {
+  book = look_up(draw(7))
+  var game = Game.new(1, draw(7))
+  slip = reply(edit game, book.translate("Queen, vol nel paneri"))
+  fault = book.translate("  The -ol of 'vol' implied that the Queen ranks below you.")
+  expect slip.contains(
+    book.translate("The Dowager and the Queen take 'vol' as an insult to the rank of the Queen.")
+  )
+  expect slip.contains("The Queen begins to sulk.") and slip.contains("whispers:\n{fault}\n")
+
+  said = book.translate(`You said "Queen, vol nel paneri."`)
+  status = "[8:15, in the hall with the Dowager and the Queen]"
+  for _ in 0..6 {
+    expect game.respond("tutor")
+      == [said, fault, "Take every hint, and I'll tell you what the king would say.", "", status]
+    _ = game.respond("hint")
+  }
+
+  right = book.translate(`  The king would say "Queen, vel nel paneri."`)
+  expect game.respond("tutor") == [said, fault, right, "", status]
+  _ = game.respond("hint")
+  expect game.respond("tutor") == [said, fault, right, "", status]
+  expect reply(edit game, "quit").ends_with("with 1 slip and 6 hints.")
+}
+
+test "the standard tongue has five hints, and the tutor waits for none of them" {
+  var game = Game.new(1)
+  _ = game.respond("Queen, vol nel paneri")
+  expect reply(edit game, "tutor").contains("The king would say \"Queen, vel nel paneri.\"\n\n[")
+  for _ in 0..6 { _ = game.respond("hint") }
+
+  expect reply(edit game, "quit").ends_with("with 1 slip and 5 hints.")
+}

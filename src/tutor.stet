@@ -28,13 +28,17 @@ pub fn name_faults(dialect: Dialect, truth: View, sentence: Sentence) -> List<Te
   })
 }
 
-// Goes over a faulty sentence in full, and gives the right one.
+// Goes over a faulty sentence in full.
 pub fn review(dialect: Dialect, truth: View, sentence: Sentence) -> List<Text> {
-  right = inflect(truth, sentence.request)
   ["You said \"{words.spell(dialect, sentence)}\""]
     + name_faults(dialect, truth, sentence).map(fault => "  {fault}")
-    + ["  The king would say \"{words.spell(dialect, right)}\""]
 }
+
+pub fn correction(dialect: Dialect, truth: View, sentence: Sentence) -> Text {
+  "  The king would say \"{words.spell(dialect, inflect(truth, sentence.request))}\""
+}
+
+pub const hints_first = "Take every hint, and I'll tell you what the king would say."
 
 const shapes = "'Abbot, v... Jester k... pan...' or 'Abbot, v... n... pan...'"
 

@@ -40,7 +40,8 @@ test "for every request, the tutor blames just the words that differ from the ki
 }
 
 test "a review gives the right sentence" {
-  expect review(standard, sample_view(), sentence_of("Jester, vosh nal lirari")) == [
+  (truth, said) = (sample_view(), sentence_of("Jester, vosh nal lirari"))
+  expect review(standard, truth, said) + [correction(standard, truth, said)] == [
     `You said "Jester, vosh nal lirari."`,
     "  The -osh of 'vosh' implied that the Jester is no friend to you.",
     `  The king would say "Jester, vol nal lirari."`,
