@@ -5,11 +5,6 @@ import ./samples { sample_dialect }
 
 fn reply(edit game: Game, line: Str) -> Text { game.respond(line).join("\n") }
 
-// An overheard line is padded, so that its English lines up.
-fn unpadded(lines: [Text]) -> List<Text> {
-  lines.map(line => line.words().map(word => "{word}").join(" "))
-}
-
 test "the table follows the true friendships, and says who is compared with whom" {
   var game = Game.new(1, sample_dialect)
   _ = game.respond("Queen, vist nil paniri")
@@ -43,8 +38,8 @@ test "the seed decides the court and the errands, and the dialect's number decid
   var game = Game.new(1, draw(7)), plain = Game.new(1), next_day = Game.new(2, draw(7))
   expect game.respond("errands") == plain.respond("errands")
   book = look_up(draw(7))
-  expect unpadded(game.opening().filter(row => row.ends_with(")")))[..5]
-    == unpadded(plain.respond("notes")[..5].map(row => book.translate(row)))
+  breakfast = game.opening().filter(row => row.ends_with(")"))
+  expect book.is_translation(breakfast[..5], of: plain.respond("notes")[..5])
 
   (closing, plain_closing) = (game.respond("quit"), plain.respond("quit"))
   expect closing[..5] == plain_closing[..5]
@@ -121,4 +116,14 @@ test "the standard tongue has five hints, and the tutor waits for none of them" 
   for _ in 0..6 { _ = game.respond("hint") }
 
   expect reply(edit game, "quit").ends_with("with 1 slip and 5 hints.")
+}
+
+test "a longer breakfast changes nothing that's overheard later" (seed: u32, number: u32) {
+  book = look_up(draw(number))
+  var game = Game.new(seed, draw(number)), plain = Game.new(seed)
+  for room in ["hall", "garden", "library"] {
+    for line in ["go {room}", "listen", "listen", "listen"] {
+      expect book.is_translation(game.respond(line), of: plain.respond(line))
+    }
+  }
 }

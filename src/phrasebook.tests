@@ -77,6 +77,16 @@ pub fn Phrasebook.translate(self, line: Str) -> Text {
   parts.join(" ")
 }
 
+// An overheard line is padded so that its English lines up, which a translation would upset.
+fn unpadded(lines: [Text]) -> List<Text> {
+  lines.map(line => line.words().map(word => "{word}").join(" "))
+}
+
+// Whether the reply is the standard one, word for word, apart from its endings.
+pub fn Phrasebook.is_translation(self, reply: [Text], of: [Text]) -> Bool {
+  unpadded(reply) == unpadded(of.map(line => @translate(line)))
+}
+
 // An overheard word, which places `person` against `other`.
 pub data Overheard { stem: Text, ending: Text, person: Text, other: Text }
 

@@ -1,8 +1,11 @@
-// Plays days that are full of slips, and compares what the game prints with the model.
+// Plays days that are full of slips, and compares what the game prints with the model. A twin
+// of each day is played in a dialect, and has to print the same in translation.
 import random { Rng }
+import ./dialects
 import ./game { Game }
 import ./model { Belief, Word, speech }
 import ./people { Person }
+import ./phrasebook { Phrasebook, look_up }
 
 fn named(title: Str) -> Person {
   Person.from_name(title.lower_ascii()) else panic("a known title")
@@ -35,6 +38,8 @@ fn read_truth(seed: u32) -> Belief {
 
 type Day {
   game: Game,
+  twin: Game,
+  book: Phrasebook,
   truth: Belief,
   beliefs: List<Belief>,
   company: List<Person> = [],
@@ -43,9 +48,19 @@ type Day {
   slip_count: Int = 0,
 }
 
+// Leaves out what only a dialect's closing scene has: its table, and its number in the score.
+fn without_table(reply: [Text]) -> List<Text> {
+  start = reply.find_where(row => row.starts_with("The endings of the dialect")) else return reply
+  end = reply.find_where(row => row.starts_with("  A verb places")) else panic("the table ends")
+  (day, some(rest)) = reply[reply.size - 1].cut_text(" in dialect ") else panic("a score")
+  (_, some(score)) = rest.cut(':') else panic("a score")
+  reply[..start] + reply[end + 1..reply.size - 1] + ["{day}:{score}"]
+}
+
 // Types the line, and checks what's overheard against the beliefs that the model has now.
 fn Day.enter(edit self, line: Str) -> List<Text> {
   reply = @game.respond(line)
+  expect @book.is_translation(without_table(@twin.respond(@book.translate(line))), of: reply)
   for at, row in reply {
     [label, said, _] = row.split('"').list() else continue
     speaker = named(label.trim().strip_suffix(":") else continue)
@@ -177,9 +192,17 @@ fn Day.blurt(edit self, edit rng: Rng) {
   }
 }
 
-test "the screen agrees with the model through a day of slips" (seed: u32) {
+test "the screen agrees with the model through a day of slips" (seed: u32, number: u32) {
   truth = read_truth(seed)
-  var day = Day { game: Game.new(seed), truth, beliefs: List.filled(Person.all.size, truth) }
+  dialect = dialects.draw(number)
+  var day = Day {
+    game: Game.new(seed),
+    twin: Game.new(seed, dialect),
+    book: look_up(dialect),
+    truth,
+    beliefs: List.filled(Person.all.size, truth),
+  }
+
   var rng = random.new(seed)
   _ = day.enter("look")
   while not day.game.is_over() and day.turn < 40 {
@@ -192,6 +215,16 @@ test "the screen agrees with the model through a day of slips" (seed: u32) {
 
   if not day.review.is_empty() {
     expect day.game.respond("tutor").first_items(day.review.size + 1) == day.review + [""]
+
+    // In a dialect, the king's sentences wait for the sixth hint.
+    guarded = day.review.filter(row => not row.starts_with("  The king would say"))
+      + ["Take every hint, and I'll tell you what the king would say."]
+    var student = copy day.twin
+    for hints in 0..=6 {
+      review = (if hints < 6 { guarded } else { day.review }) + [""]
+      expect day.book.is_translation(student.respond("tutor").first_items(review.size), of: review)
+      _ = student.respond("hint")
+    }
   }
 
   // The closing scene gives each courtier's order of the court, unless it's the true one.
