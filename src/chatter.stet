@@ -1,11 +1,12 @@
 // Chooses what the courtiers talk about. How they say it is up to `Court.voice`.
 import random { Rng }
 import ./court { Court, is_present }
-import ./dialects { Dialect }
+import ./dialects { Dialect, is_possible }
 import ./errands { Errand }
-import ./grammar { Request, Slot, Verb }
+import ./grammar { Request, Sentence, Slot, Verb, inflect }
 import ./notebook { Note, is_faithful, overhear }
 import ./people { Person }
+import ./views { View }
 
 // Courtiers don't fetch or dismiss each other, since nobody would move.
 const small_talk: List<Verb> = [:feed, :pay, :advise, :serenade, :praise]
@@ -31,6 +32,42 @@ const second_helpings: List<Request> = [
 
 pub fn breakfast(dialect: Dialect) -> List<Request> {
   if dialect.is_standard() { breakfast_talk } else { breakfast_talk + second_helpings }
+}
+
+// What the tutor says of the four people who come into breakfast.
+spec fn is_as_told(truth: View) -> Bool {
+  truth.rank(:dowager) > truth.rank(:king)
+    and truth.rank(:king) == truth.rank(:queen)
+    and truth.rank(:queen) > truth.rank(:baker)
+    and truth.are_close(:king, :queen)
+    and not truth.are_close(:dowager, :king)
+    and not truth.are_close(:dowager, :queen)
+    and every person: Person { not truth.are_close(:baker, person) }
+}
+
+spec fn sound_alike(a: Dialect, b: Dialect, sentence: Sentence) -> Bool {
+  every slot: Slot { a.suffix_in(sentence, slot) == b.suffix_in(sentence, slot) }
+}
+
+// Any guess at the dialect that fits breakfast has the right endings for every other sentence too.
+pub proof fn breakfast_settles_the_dialect(truth: View, spoken: Dialect, guess: Dialect) {
+  require is_as_told(truth) and is_possible(spoken) and is_possible(guess)
+  require every request in breakfast(spoken) { sound_alike(spoken, guess, inflect(truth, request)) }
+
+  claim every sentence: Sentence { sound_alike(spoken, guess, sentence) }
+
+  spec talk = breakfast(spoken)
+  prove sound_alike(spoken, guess, inflect(truth, talk[0]))
+  prove sound_alike(spoken, guess, inflect(truth, talk[1]))
+  prove sound_alike(spoken, guess, inflect(truth, talk[2]))
+  prove sound_alike(spoken, guess, inflect(truth, talk[3]))
+  prove sound_alike(spoken, guess, inflect(truth, talk[4]))
+  prove sound_alike(spoken, guess, inflect(truth, talk[5]))
+  prove sound_alike(spoken, guess, inflect(truth, talk[6]))
+  prove spoken.irregular == guess.irregular
+  prove spoken.turns_verbs == guess.turns_verbs
+  prove spoken.turns_me == guess.turns_me and spoken.turns_third_person == guess.turns_third_person
+  prove spoken.marks == guess.marks
 }
 
 // Returns a request for each speaker, listener and object that the player could now overhear.

@@ -3,7 +3,7 @@
 // The rest of the game works with ties, which are always measured as in the standard tongue. A
 // dialect comes in only where a word is spelled or read.
 import random
-import ./grammar { Request, Slot, Verb }
+import ./grammar { Request, Sentence, Slot, Verb }
 import ./views { Tie, opposite }
 
 pub type Vowel = a | e | i | o | u
@@ -34,10 +34,29 @@ pub const standard = Dialect { marks: :vowel_for_rank([:a, :e, :o], [:l, :sh], [
 
 pub fn Dialect.is_standard(self) -> Bool { @number is none }
 
+spec fn are_distinct<T: Exact>(marks: [T]) -> Bool {
+  every a in 0..marks.size {
+    every b in 0..a { marks[a] != marks[b] }
+  }
+}
+
+// What a dialect can be: no vowel or tail has two uses, and one of five verbs is irregular.
+pub spec fn is_possible(dialect: Dialect) -> Bool {
+  dialect.number is not none
+    and dialect.irregular is some(:feed | :pay | :advise | :serenade | :praise)
+    and match dialect.marks {
+      :vowel_for_rank(vowels, [p, q], [x, y]) => are_distinct(vowels) and are_distinct([p, q, x, y])
+      :tail_for_rank(vowels, [p, q, r], [x, y, z]) =>
+        are_distinct(vowels) and are_distinct([p, q, r, x, y, z])
+    }
+}
+
 const may_be_irregular: List<Verb> = [:feed, :pay, :advise, :serenade, :praise]
 
 // Players come back to a dialect by its number, so these draws have to stay as they are.
 pub fn draw(number: u32) -> Dialect {
+  claim is_possible(result) and result.number == number
+
   var rng = random.new(number)
   vowels = rng.sample(Vowel.all, 3)
   tails = rng.sample(Tail.all, 6)
@@ -68,7 +87,7 @@ pub fn Dialect.verb_paradigm(self, verb: Verb) -> Paradigm {
   if @irregular == verb { :irregular_verb } else { :regular_verb }
 }
 
-pub fn Dialect.paradigm(self, request: Request, slot: Slot) -> Paradigm {
+fn Dialect.paradigm(self, request: Request, slot: Slot) -> Paradigm {
   match slot {
     :you => :you
     :object => if request.object == request.speaker { :me } else { :third_person }
@@ -99,6 +118,17 @@ pub fn Dialect.suffix(self, paradigm: Paradigm, tie: Tie) -> Suffix {
       tail: if has_verb_tail { verb_tails[rank] } else { pronoun_tails[rank] },
     }
   }
+}
+
+pub fn Dialect.suffix_in(self, sentence: Sentence, slot: Slot) -> Suffix {
+  @suffix(@paradigm(sentence.request, slot), sentence.ending(slot))
+}
+
+// No ending of a word can be taken two ways.
+pub proof fn endings_are_unambiguous(dialect: Dialect, paradigm: Paradigm, a: Tie, b: Tie) {
+  require dialect == standard or is_possible(dialect)
+
+  claim (dialect.suffix(paradigm, a) == dialect.suffix(paradigm, b)) == (a == b)
 }
 
 // Returns a word's six endings as in "-al": close and then distant, for above, level and below.

@@ -12,7 +12,7 @@ pub const me_stem = "n"
 pub const third_person_stem = "k"
 
 pub fn spell_ending(dialect: Dialect, sentence: Sentence, slot: Slot) -> Text {
-  dialect.suffix(dialect.paradigm(sentence.request, slot), sentence.ending(slot)).spelling()
+  dialect.suffix_in(sentence, slot).spelling()
 }
 
 pub fn stem(request: Request, slot: Slot) -> Str {
