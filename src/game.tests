@@ -708,3 +708,26 @@ test "an ending that the word can't take gets a list of those that it can" {
     .ends_with("That word ends in one of -imo, -iri, -iya, -umo, -uri, -uya.")
   expect game == Game.new(1, sample_dialect)
 }
+
+fn Game.make(edit self, move: Move) {
+  if @sentence_for(move) is some(said) {
+    _ = @respond("go {said.request.listener}")
+    _ = @respond(words.spell(@dialect, said))
+  } else {
+    _ = @respond(if move is :visit(person) { "go {person}" } else { "listen" })
+  }
+}
+
+test "a dialect changes nothing about a day but its words and its breakfast" (
+  seed: u32,
+  number: u32,
+  moves: List<Move>,
+) {
+  var plain = Game.new(seed), game = Game.new(seed, dialects.draw(number))
+  for move in moves {
+    plain.make(move)
+    game.make(move)
+    expect plain == Game { ..game, dialect: standard, notes: game.notes[..5] + game.notes[7..] }
+    if plain.is_over() { break }
+  }
+}

@@ -27,6 +27,16 @@ expect_text "The -el of 'vel' implied that the Scribe ranks level with you."
 expect_text "He makes you Baker to the Crown"
 expect_text "8 of 8 errands"
 
+# The same day in a dialect. Players come back to one by its number, so its words mustn't change.
+"$PROGRAM" --seed 1 --dialect 7 > out <<'LINES'
+Queen, viya niya panish
+Dowager, vol Marshal kul sofund
+Dowager, vol nul mirul
+quit
+LINES
+expect_text "praise (irregular)    -oya   -ol      -iya   -il      -uya   -ul"
+expect_text "Day 1 in dialect 7: 2 of 8 errands by 8:45, with 0 slips and 0 hints."
+
 # A great many lines, a huge line and bytes that aren't text all cost no time at court.
 {
   yes look | head -n 100000
