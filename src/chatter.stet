@@ -57,13 +57,7 @@ pub proof fn breakfast_settles_the_dialect(truth: View, spoken: Dialect, guess: 
   claim every sentence: Sentence { sound_alike(spoken, guess, sentence) }
 
   spec talk = breakfast(spoken)
-  prove sound_alike(spoken, guess, inflect(truth, talk[0]))
-  prove sound_alike(spoken, guess, inflect(truth, talk[1]))
-  prove sound_alike(spoken, guess, inflect(truth, talk[2]))
-  prove sound_alike(spoken, guess, inflect(truth, talk[3]))
-  prove sound_alike(spoken, guess, inflect(truth, talk[4]))
-  prove sound_alike(spoken, guess, inflect(truth, talk[5]))
-  prove sound_alike(spoken, guess, inflect(truth, talk[6]))
+  prove every at in 0..7 { sound_alike(spoken, guess, inflect(truth, talk[at])) } by { cases at }
   prove spoken.irregular == guess.irregular
   prove spoken.turns_verbs == guess.turns_verbs
   prove spoken.turns_me == guess.turns_me and spoken.turns_third_person == guess.turns_third_person
