@@ -7,6 +7,7 @@ every pronoun and verb ending says who outranks whom, and who is close to whom.
     stet build
     tmp/main              # a new day, with new ranks, friendships and errands
     tmp/main --seed 1     # the same day every time
+    tmp/main --dialect 7  # a new day, in a dialect that you have yet to work out
 
 ## Playing
 
@@ -39,9 +40,22 @@ of it.
 
 Walking, listening and speaking each take a quarter of an hour. Nothing else takes any time.
 
+## Dialects
+
+Once you've cracked the standard tongue, try `--dialect N`, with any number from 0 to 4294967295.
+The number alone decides the dialect, so you can practise one over several days.
+
+A dialect keeps the stems, the word order and the two people whom each word compares, but has its
+own vowels and tails. Either of those may show rank. "Me", "him or her" and the verbs may each be
+turned round, so that above and below change places. One verb is irregular, and takes the pronouns'
+tails.
+
+Breakfast is enough to work it all out. If you're stuck, there are six hints, and `tutor` gives the
+right sentences only once you've taken them all. The closing scene has a table of the endings.
+
 ## How sure it is
 
-Proved of a whole turn, whatever you type and whatever came before:
+Proved of a whole turn, in any dialect, whatever you type and whatever came before:
 - Every courtier in the room hears a request, and hears it once. No line changes the beliefs, doubts
   or mood of a courtier who is out of the room, and only a request changes anyone's.
 - Each line that goes into your notes has the endings that the grammar demands of its speaker's own
@@ -55,7 +69,8 @@ Proved of a whole turn, whatever you type and whatever came before:
 - No line takes more than a quarter of an hour, and a request that's heard takes just that. `look`,
   `notes`, `errands`, `tutor`, `words`, `hint` and `help` change nothing but the count of hints.
 - No request undoes an errand, or does one that it didn't ask for.
-- The tutor keeps every faulty request that was heard, and the true court never changes.
+- The tutor keeps every faulty request that was heard, and neither the true court nor the dialect
+  ever changes.
 - You're unmasked just when a courtier gets their last clue. They're in the room, and in that turn
   nobody moves and no errand gets done.
 - Until a courtier unmasks you, they never believe that anyone outranks the King but the Dowager or
@@ -84,6 +99,13 @@ Proved of each hearer, whatever they believed before:
 Proved of the tutor: the words that are found at fault are exactly those whose endings are untrue.
 Each has at least one false implication, and none that the ending didn't declare.
 
+Proved of every dialect that a number can give:
+- No vowel or tail has two uses, and one of feed, pay, advise, serenade and praise is irregular. No
+  two of a word's six endings have both the same vowel and the same tail.
+- Breakfast settles it. Any dialect that has the same vowels and tails in those seven lines has the
+  same ones in every sentence. That rests on the tutor's account of the royal family and the Baker
+  being true, which is only tested.
+
 The proofs start once a line has been read, and stop before anything is put into words. So these are
 only tested:
 - Which lines can be read, and as what, on examples and on typos of real requests.
@@ -93,7 +115,12 @@ only tested:
 - Exactly where a promotion or an insult leaves its subject, that nobody makes room without need,
   that a slip leaves other friendships alone, that a correct request moves only those in it, what
   ends a sulk, and whether a faulty request is obeyed, by the same model.
-- That a day can be won without a slip, by a player who knows the grammar and reads only the screen.
+- That a dialect changes only how things are said. Each of those days is also played in a dialect,
+  and has to print the same in translation, apart from the table, the score and `tutor`.
+- That the opening, the six hints and the closing table each give the whole dialect, and the same
+  one, for dialects 0 to 999.
+- That a day can be won without a slip or a hint, by a player who reads only the screen, and who
+  either knows the standard tongue or works out the dialect at breakfast.
 - Everything else: walking, wandering, the choice of errands and the other ways that the day ends.
 
 Checked as the game runs: that only the King's requests are heard, never by the King or the Baker,
