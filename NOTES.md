@@ -23,10 +23,13 @@ None.
     reports of them, except just those that it says they think better of.
 13. A request that could be true, and gives a hearer no clue, never talks them out of a rank that it
     declares.
-14. Breakfast settles the dialect. Given what the tutor says of the King, the Queen, the Dowager and
-    the Baker, every dialect that fits its lines spells every request the same way.
+14. On any day, breakfast settles the dialect. Given what the tutor says of the King, the Queen, the
+    Dowager and the Baker, every dialect that fits its lines spells every request the same way.
 15. A dialect changes only how things are said. The court takes each request just as it takes one
     that declares the same things in the standard tongue.
+16. The seed alone decides the requests at a dialect's breakfast, and their order.
+17. Whatever is said at breakfast, and whatever I type, the court, the errands and all the later
+    talk are those of the same seed in the standard tongue.
 
 ## Other rules
 - Without `--dialect`, the court speaks the standard tongue, which is the same every day. Its five
@@ -43,8 +46,18 @@ None.
     otherwise like any verb.
 - The opening says that there's a new dialect with one irregular verb, and no more. `words` and
   `help` are the same as in the standard tongue.
-- Every dialect adds the same two lines to breakfast, so that their choice gives nothing away. They
-  compare no new pair of people, so the day's other talk is the same as in the standard tongue.
+- The standard tongue has the same five lines of breakfast every day. A dialect has seven different
+  requests, which go into the notes in the order spoken:
+  - The Queen and the Dowager both speak, and nobody else does. Each asks the King or the other lady
+    to feed, pay, advise, serenade or praise the King, the Queen, the Dowager or the Baker, but
+    never the listener. That's twelve ways to choose the people, and sixty requests.
+  - Any of the sixty can turn up, any of the twelve can come first, and none is there every day.
+  - Not every set of seven is served, since few would keep rule 14. Two lines always have a verb
+    that's level, and the other five have one verb each of the five.
+  - Some line compares the King with the Queen, and some line compares him with the Dowager. The
+    errands need both, and the later talk takes them as known.
+- The later talk helps with the errands as if breakfast had been the standard five lines. So it may
+  compare the Baker with the King, though a dialect's breakfast already has.
 - A dialect has six hints, which give all of it. The second is about the vowel and the third about
   the tail, whichever shows rank. Only the sixth says which verb is irregular.
 - In a dialect, `tutor` leaves out the king's sentences until all six hints are taken. If it has any
