@@ -12,7 +12,7 @@ import ./views { View }
 const small_talk: List<Verb> = [:feed, :pay, :advise, :serenade, :praise]
 
 // The day opens with these, among people whose ranks the player has been told.
-pub const breakfast_talk: List<Request> = [
+const breakfast_talk: List<Request> = [
   Request { speaker: :queen, listener: :king, verb: :feed, object: :dowager },
   Request { speaker: :dowager, listener: :queen, verb: :advise, object: :king },
   Request { speaker: :queen, listener: :dowager, verb: :pay, object: :baker },
@@ -23,8 +23,6 @@ pub const breakfast_talk: List<Request> = [
 // If the tail shows rank, those five can leave a dialect open. Only pay looks down, and it may be
 // the irregular verb. Advise and serenade are only level, so if one of them is irregular, nothing
 // shows whether the verbs are turned. Here they both look down.
-//
-// These compare no new pair of people, since that would change what `conversation` picks later.
 const second_helpings: List<Request> = [
   Request { speaker: :queen, listener: :dowager, verb: :advise, object: :king },
   Request { speaker: :queen, listener: :dowager, verb: :serenade, object: :queen },
@@ -91,18 +89,25 @@ fn pick(requests: [Request], edit rng: Rng) -> Request? {
   rng.choice(requests.filter(request => request.listener != :king)) else rng.choice(requests)
 }
 
-// Returns the pairs of people that the unfinished errands depend on, and that no note reveals.
+// The later talk takes these pairs as known, whatever was said at breakfast, so that it's the same
+// in every dialect.
+const known_pairs: List<(Person, Person)> =
+  breakfast_talk.flat_map(request => Slot.all.map(slot => request.pair(slot)))
+
+// Returns the other pairs that the unfinished errands depend on, and that no note reveals.
 fn open_questions(errands: [Errand], notes: [Note]) -> List<(Person, Person)> {
   errands
     .filter(errand => not errand.is_done)
     .flat_map(errand => Slot.all.map(slot => errand.request.pair(slot)))
+    .filter(((a, b)) => not known_pairs.has((a, b)) and not known_pairs.has((b, a)))
     .filter(((a, b)) => not notes.any(note => note.reveals(a, b)))
 }
 
 const lines_per_turn = 3
 
 // Returns a quarter of an hour's talk, or nothing if the player is alone. The first line shows off
-// a mistaken belief, and the others help with the errands, as far as those present can.
+// a mistaken belief, and the others help with the errands, as far as those present can. `notes`
+// has what's been overheard since breakfast.
 pub fn conversation(court: Court, errands: [Errand], notes: [Note], edit rng: Rng) -> List<Note> {
   claim every note in result {
     is_present(court, note.sentence.request.speaker) and is_faithful(note, court)

@@ -26,7 +26,8 @@ pub type Game {
   dialect: Dialect,
   court: Court,
   errands: List<Errand>,
-  notes: List<Note>,
+  breakfast: List<Note>,
+  notes: List<Note> = [],  // All that's been overheard since breakfast.
   faulty_sentences: List<Sentence> = [],
   hints_taken: Int = 0,
   turn: Int = 0,
@@ -35,12 +36,12 @@ pub type Game {
 
 // The same seed, dialect and lines always give the same day.
 pub fn Game.new(seed: u32, dialect: Dialect = standard) -> Game {
-  claim every note in result.notes { is_faithful(note, result.court) }
+  claim every note in result.breakfast + result.notes { is_faithful(note, result.court) }
 
   var rng = random.new(seed)
   court = Court.deal(edit rng)
-  notes = chatter.breakfast(dialect).map(request => overhear(court, request))
-  Game { seed, dialect, court, errands: deal_errands(edit rng), notes }
+  breakfast = chatter.breakfast(dialect).map(request => overhear(court, request))
+  Game { seed, dialect, court, errands: deal_errands(edit rng), breakfast }
 }
 
 // An errand that's finished in the last turn still counts, unless it gave the player away.
@@ -272,7 +273,7 @@ fn Game.move_courtier(edit self, person: Person, room: Room) -> List<Text> {
 }
 
 fn Game.reread(self, people: [Person]) -> List<Text> {
-  found = @notes.filter(note => people.all(person => note.involves(person)))
+  found = (@breakfast + @notes).filter(note => people.all(person => note.involves(person)))
   if found.is_empty() {
     return ["You've overheard nothing that involves {mention_all(people)}."]
   }

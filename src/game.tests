@@ -31,7 +31,7 @@ test "listening fills the notebook, which can be searched by person" {
 
   heard = game.respond("listen")[..3].join("\n")
   expect game.reply("notes").contains(heard)
-  expect game.notes.size == chatter.breakfast_talk.size + 3
+  expect game.breakfast.size == 5 and game.notes.size == 3
   expect game.turn == 1
 }
 
@@ -40,7 +40,7 @@ test "only those in the room are overheard, and an empty room costs no time" (se
   _ = game.respond("go garden")
   company = game.court.company()
   _ = game.respond("listen")
-  for note in game.notes[chatter.breakfast_talk.size..] {
+  for note in game.notes {
     request = note.sentence.request
     expect company.has(request.speaker)
     expect company.has(request.listener) or request.listener == :king
@@ -718,6 +718,16 @@ fn Game.make(edit self, move: Move) {
   }
 }
 
+test "the later talk doesn't depend on who was compared at breakfast" (seed: u32) {
+  // An errand needs the Baker's place against the King, which the standard breakfast doesn't show.
+  request = Request { speaker: :queen, listener: :king, verb: :praise, object: :baker }
+  var plain = Game.new(seed)
+  var game = Game { ..plain, breakfast: [overhear(plain.court, request)] }
+  for line in ["listen", "go garden", "listen", "go library", "listen"] {
+    expect game.respond(line) == plain.respond(line)
+  }
+}
+
 test "a dialect changes nothing about a day but its words and its breakfast" (
   seed: u32,
   number: u32,
@@ -727,7 +737,7 @@ test "a dialect changes nothing about a day but its words and its breakfast" (
   for move in moves {
     plain.make(move)
     game.make(move)
-    expect plain == Game { ..game, dialect: standard, notes: game.notes[..5] + game.notes[7..] }
+    expect plain == Game { ..game, dialect: standard, breakfast: game.breakfast[..5] }
     if plain.is_over() { break }
   }
 }

@@ -4,10 +4,12 @@ part of game
 // The notebook has only grown. Each new note is from a courtier who was there when the turn began,
 // and shows the beliefs that they ended it with.
 spec fn overhears_faithfully(before: Game, after: Game) -> Bool {
-  before.notes.is_prefix_of(after.notes) and every at in before.notes.size..after.notes.size {
-    is_present(before.court, after.notes[at].sentence.request.speaker)
-      and is_faithful(after.notes[at], after.court)
-  }
+  after.breakfast == before.breakfast
+    and before.notes.is_prefix_of(after.notes)
+    and every at in before.notes.size..after.notes.size {
+      is_present(before.court, after.notes[at].sentence.request.speaker)
+        and is_faithful(after.notes[at], after.court)
+    }
 }
 
 // No slip is counted, it takes a quarter of an hour at most, and no courtier is any the worse.
