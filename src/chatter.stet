@@ -11,7 +11,8 @@ import ./views { View }
 // Courtiers don't fetch or dismiss each other, since nobody would move.
 const small_talk: List<Verb> = [:feed, :pay, :advise, :serenade, :praise]
 
-// The day opens with these, among people whose ranks the player has been told.
+// In the standard tongue, the day opens with these, among people whose ranks the player has been
+// told.
 const breakfast_talk: List<Request> = [
   Request { speaker: :queen, listener: :king, verb: :feed, object: :dowager },
   Request { speaker: :dowager, listener: :queen, verb: :advise, object: :king },
@@ -20,16 +21,64 @@ const breakfast_talk: List<Request> = [
   Request { speaker: :dowager, listener: :king, verb: :praise, object: :dowager },
 ]
 
-// If the tail shows rank, those five can leave a dialect open. Only pay looks down, and it may be
-// the irregular verb. Advise and serenade are only level, so if one of them is irregular, nothing
-// shows whether the verbs are turned. Here they both look down.
-const second_helpings: List<Request> = [
-  Request { speaker: :queen, listener: :dowager, verb: :advise, object: :king },
-  Request { speaker: :queen, listener: :dowager, verb: :serenade, object: :queen },
-]
+// A dialect's breakfast has one line of each of these kinds, so that it settles any dialect.
+//
+// The first five have a verb that looks up or down, and each has a different one. That shows which
+// is irregular, and whether verbs are turned. Each rank comes on two verbs, so that at least one is
+// regular. "You" comes at all three ranks, and shows whether "me" and "him or her" are turned.
+type Course =
+  | dowager_for_herself
+  | for_the_dowager
+  | to_the_dowager
+  | looking_down
+  | queen_to_king_for_another
+  | between_the_couple
+  | dowager_between_the_couple
 
-pub fn breakfast(dialect: Dialect) -> List<Request> {
-  if dialect.is_standard() { breakfast_talk } else { breakfast_talk + second_helpings }
+fn Course.allows(self, request: Request) -> Bool {
+  Request { speaker, listener, object, .. } = request
+  is_between_the_couple = listener is :king | :queen and object is :king | :queen
+  match self {
+    :dowager_for_herself => speaker == :dowager and object == :dowager
+    :for_the_dowager => object == :dowager
+    :to_the_dowager => listener == :dowager
+    :looking_down => listener == :dowager or object == :baker
+    :queen_to_king_for_another => speaker == :queen and listener == :king and object != :queen
+    :between_the_couple => is_between_the_couple
+    :dowager_between_the_couple => speaker == :dowager and is_between_the_couple
+  }
+}
+
+// Picks the people for one line, from those of the twelve ways that its course allows.
+fn serve(course: Course, verb: Verb, edit rng: Rng) -> Request {
+  var requests = List<Request>()
+  for speaker in [Person.queen, :dowager] {
+    for listener in [Person.king, :queen, :dowager] {
+      for object in [Person.king, :queen, :dowager, :baker] {
+        if listener == speaker or object == listener { continue }
+        request = Request { speaker, listener, verb, object }
+        if course.allows(request) { requests.push(request) }
+      }
+    }
+  }
+
+  requests[rng.below(requests.size)]
+}
+
+// The rest of the day counts its streams of random numbers up from 0.
+const breakfast_stream = -1
+
+fn draw_breakfast(seed: u32) -> List<Request> {
+  var rng = random.stream(seed, breakfast_stream)
+  verbs = rng.sample(small_talk, 5) + rng.sample(small_talk, 2)
+  var talk = List<Request>()
+  for at, course in Course.all { talk.push(serve(course, verbs[at], edit rng)) }
+  rng.shuffle(edit talk)
+  talk
+}
+
+pub fn breakfast(seed: u32, dialect: Dialect) -> List<Request> {
+  if dialect.is_standard() { breakfast_talk } else { draw_breakfast(seed) }
 }
 
 // What the tutor says of the four people who come into breakfast.
@@ -48,13 +97,20 @@ spec fn sound_alike(a: Dialect, b: Dialect, sentence: Sentence) -> Bool {
 }
 
 // Any guess at the dialect that fits breakfast has the right endings for every other sentence too.
-pub proof fn breakfast_settles_the_dialect(truth: View, spoken: Dialect, guess: Dialect) {
+pub proof fn breakfast_settles_the_dialect(
+  seed: u32,
+  truth: View,
+  spoken: Dialect,
+  guess: Dialect,
+) {
   require is_as_told(truth) and is_possible(spoken) and is_possible(guess)
-  require every request in breakfast(spoken) { sound_alike(spoken, guess, inflect(truth, request)) }
+  require every request in breakfast(seed, spoken) {
+    sound_alike(spoken, guess, inflect(truth, request))
+  }
 
   claim every sentence: Sentence { sound_alike(spoken, guess, sentence) }
 
-  spec talk = breakfast(spoken)
+  spec talk = breakfast(seed, spoken)
   prove every at in 0..7 { sound_alike(spoken, guess, inflect(truth, talk[at])) } by { cases at }
   prove spoken.irregular == guess.irregular
   prove spoken.turns_verbs == guess.turns_verbs

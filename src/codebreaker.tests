@@ -101,9 +101,17 @@ test "the opening alone gives the closing table, and the dialects are of every k
   expect shapes == Set.of(all_shapes())
 }
 
-test "breakfast adds two lines to the five, which alone can leave a dialect open" {
+test "any day's breakfast gives the closing table" (seed: u32, number: u32) {
+  dialect = dialects.draw(number)
+  expect decipher(Game.new(seed, dialect).opening()) == look_up(dialect)
+}
+
+test "the standard breakfast can leave a dialect open, where a dialect's own doesn't" {
+  book = look_up(sample_dialect)
   talk = Game.new(1, sample_dialect).opening().filter(row => row.ends_with(")"))
   expect talk.size == 7
-  expect decipher(talk) == look_up(sample_dialect)
-  expect decipher(talk[..5]).rows[3] == ["imo", "umo", "iri", "uri", "i?", "u?"]
+  expect decipher(talk) == book
+
+  five = Game.new(1).opening().map(row => book.translate(row))
+  expect decipher(five).rows[3] == ["imo", "umo", "iri", "uri", "i?", "u?"]
 }

@@ -38,8 +38,6 @@ test "the seed decides the court and the errands, and the dialect's number decid
   var game = Game.new(1, draw(7)), plain = Game.new(1), next_day = Game.new(2, draw(7))
   expect game.respond("errands") == plain.respond("errands")
   book = look_up(draw(7))
-  breakfast = game.opening().filter(row => row.ends_with(")"))
-  expect book.is_translation(breakfast[..5], of: plain.respond("notes")[..5])
 
   (closing, plain_closing) = (game.respond("quit"), plain.respond("quit"))
   expect closing[..5] == plain_closing[..5]
@@ -118,7 +116,7 @@ test "the standard tongue has five hints, and the tutor waits for none of them" 
   expect reply(edit game, "quit").ends_with("with 1 slip and 5 hints.")
 }
 
-test "a longer breakfast changes nothing that's overheard later" (seed: u32, number: u32) {
+test "a dialect's breakfast changes nothing that's overheard later" (seed: u32, number: u32) {
   book = look_up(draw(number))
   var game = Game.new(seed, draw(number)), plain = Game.new(seed)
   for room in ["hall", "garden", "library"] {

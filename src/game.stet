@@ -40,7 +40,7 @@ pub fn Game.new(seed: u32, dialect: Dialect = standard) -> Game {
 
   var rng = random.new(seed)
   court = Court.deal(edit rng)
-  breakfast = chatter.breakfast(dialect).map(request => overhear(court, request))
+  breakfast = chatter.breakfast(seed, dialect).map(request => overhear(court, request))
   Game { seed, dialect, court, errands: deal_errands(edit rng), breakfast }
 }
 

@@ -677,7 +677,7 @@ test "a correct request about the Baker puts him back at the bottom, and the dou
 }
 
 test "the court speaks its dialect, and hears only that" {
-  var game = Game.new(1, sample_dialect)
+  var game = Game { ..Game.new(1), dialect: sample_dialect }  // This has the standard breakfast.
   opening = game.opening().join("\n")
   expect opening.contains(`"King, vust nust mirumo."`)
   expect opening.contains(`"Dowager, vund Baker kust dulust."`)
@@ -737,7 +737,7 @@ test "a dialect changes nothing about a day but its words and its breakfast" (
   for move in moves {
     plain.make(move)
     game.make(move)
-    expect plain == Game { ..game, dialect: standard, breakfast: game.breakfast[..5] }
+    expect plain == Game { ..game, dialect: standard, breakfast: plain.breakfast }
     if plain.is_over() { break }
   }
 }
