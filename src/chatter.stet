@@ -49,8 +49,19 @@ fn Course.allows(self, request: Request) -> Bool {
   }
 }
 
+// Whether this is one of the sixty requests that a dialect's breakfast can have.
+spec fn is_breakfast_request(request: Request) -> Bool {
+  request.speaker is :queen | :dowager
+    and request.listener is :king | :queen | :dowager
+    and request.object is :king | :queen | :dowager | :baker
+    and request.verb is :feed | :pay | :advise | :serenade | :praise
+}
+
 // Picks the people for one line, from those of the twelve ways that its course allows.
 fn serve(course: Course, verb: Verb, edit rng: Rng) -> Request {
+  claim course.allows(result) and result.verb == verb
+  claim if small_talk.has(verb) { is_breakfast_request(result) }
+
   var requests = List<Request>()
   for speaker in [Person.queen, :dowager] {
     for listener in [Person.king, :queen, :dowager] {
@@ -68,17 +79,68 @@ fn serve(course: Course, verb: Verb, edit rng: Rng) -> Request {
 // The rest of the day counts its streams of random numbers up from 0.
 const breakfast_stream = -1
 
-fn draw_breakfast(seed: u32) -> List<Request> {
-  var rng = random.stream(seed, breakfast_stream)
+// Whether the lines are one of each course, in order, with their verbs as they have to be.
+spec fn is_full_menu(menu: [Request]) -> Bool {
+  menu.size == 7
+    and (every at in 0..7 {
+      is_breakfast_request(menu[at]) and Course.all[at].allows(menu[at])
+    })
+    and (every a in 0..5 {
+      every b in 0..a { menu[a].verb != menu[b].verb }
+    })
+    and menu[5].verb != menu[6].verb
+}
+
+fn draw_menu(edit rng: Rng) -> List<Request> {
+  claim is_full_menu(result)
+
   verbs = rng.sample(small_talk, 5) + rng.sample(small_talk, 2)
-  var talk = List<Request>()
-  for at, course in Course.all { talk.push(serve(course, verbs[at], edit rng)) }
+  var menu = List<Request>()
+  for at, course in Course.all { menu.push(serve(course, verbs[at], edit rng)) }
+  menu
+}
+
+fn draw_breakfast(seed: u32) -> List<Request> {
+  claim any menu: List<Request> { is_full_menu(menu) and is_permutation(result, menu) }
+
+  var rng = random.stream(seed, breakfast_stream)
+  var talk = draw_menu(edit rng)
   rng.shuffle(edit talk)
   talk
 }
 
+// A request's three endings compare every two of the people in it.
+spec fn compares(request: Request, a: Person, b: Person) -> Bool {
+  people = [request.speaker, request.listener, request.object]
+  people.has(a) and people.has(b)
+}
+
+// Whether these are seven different requests of the sixty, in which both ladies speak.
+spec fn is_fair_breakfast(talk: [Request]) -> Bool {
+  talk.size == 7
+    and (every request in talk { is_breakfast_request(request) })
+    and (every a in 0..7 {
+      every b in 0..a { talk[a] != talk[b] }
+    })
+    and (any request in talk { request.speaker == :queen })
+    and (any request in talk { request.speaker == :dowager })
+}
+
 pub fn breakfast(seed: u32, dialect: Dialect) -> List<Request> {
+  claim never panics
+  claim if dialect.number is not none { is_fair_breakfast(result) }
+
+  // The errands need these two pairs, and the later talk doesn't go out of its way to show them.
+  claim any request in result { compares(request, :king, :queen) }
+  claim any request in result { compares(request, :king, :dowager) }
+
   if dialect.is_standard() { breakfast_talk } else { draw_breakfast(seed) }
+}
+
+pub proof fn dialects_share_breakfast(seed: u32, a: Dialect, b: Dialect) {
+  require is_possible(a) and is_possible(b)
+
+  claim breakfast(seed, a) == breakfast(seed, b)
 }
 
 // What the tutor says of the four people who come into breakfast.
@@ -110,8 +172,22 @@ pub proof fn breakfast_settles_the_dialect(
 
   claim every sentence: Sentence { sound_alike(spoken, guess, sentence) }
 
-  spec talk = breakfast(seed, spoken)
-  prove every at in 0..7 { sound_alike(spoken, guess, inflect(truth, talk[at])) } by { cases at }
+  prove every menu: List<Request> {
+    if is_full_menu(menu) and is_permutation(breakfast(seed, spoken), menu) {
+      every sentence: Sentence { sound_alike(spoken, guess, sentence) }
+    }
+  } by {
+    menu_settles_the_dialect(menu, truth, spoken, guess)
+  }
+}
+
+proof fn menu_settles_the_dialect(menu: [Request], truth: View, spoken: Dialect, guess: Dialect) {
+  require is_full_menu(menu) and is_as_told(truth) and is_possible(spoken) and is_possible(guess)
+  require every request in menu { sound_alike(spoken, guess, inflect(truth, request)) }
+
+  claim every sentence: Sentence { sound_alike(spoken, guess, sentence) }
+
+  prove every at in 0..7 { sound_alike(spoken, guess, inflect(truth, menu[at])) } by { cases at }
   prove spoken.irregular == guess.irregular
   prove spoken.turns_verbs == guess.turns_verbs
   prove spoken.turns_me == guess.turns_me and spoken.turns_third_person == guess.turns_third_person

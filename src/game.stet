@@ -37,6 +37,7 @@ pub type Game {
 // The same seed, dialect and lines always give the same day.
 pub fn Game.new(seed: u32, dialect: Dialect = standard) -> Game {
   claim every note in result.breakfast + result.notes { is_faithful(note, result.court) }
+  claim result.breakfast.map(note => note.sentence.request) == chatter.breakfast(seed, dialect)
 
   var rng = random.new(seed)
   court = Court.deal(edit rng)
