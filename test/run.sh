@@ -37,6 +37,18 @@ LINES
 expect_text "praise (irregular)    -oya   -ol      -iya   -il      -uya   -ul"
 expect_text "Day 1 in dialect 7: 2 of 8 errands by 8:45, with 0 slips and 0 hints."
 
+# Nor must the day's breakfast.
+cat > breakfast <<'LINES'
+  Dowager:  "King, vul nol panond."                (feed me)
+  Queen:    "King, viya Baker kul dulund."         (pay the Baker)
+  Dowager:  "King, vul nol mirol."                 (praise me)
+  Queen:    "Dowager, vol Baker kul lirund."       (serenade the Baker)
+  Dowager:  "Queen, vul King kul sofish."          (advise the King)
+  Queen:    "Dowager, vol King kiya sofund."       (advise the King)
+  Dowager:  "Queen, vul King kul panish."          (feed the King)
+LINES
+grep ')$' out | head -n 7 | diff breakfast -
+
 # A great many lines, a huge line and bytes that aren't text all cost no time at court.
 {
   yes look | head -n 100000
