@@ -273,8 +273,12 @@ fn Game.move_courtier(edit self, person: Person, room: Room) -> List<Text> {
   }
 }
 
+fn involving(people: [Person], notes: [Note]) -> List<Note> {
+  notes.filter(note => people.all(person => note.involves(person)))
+}
+
 fn Game.reread(self, people: [Person]) -> List<Text> {
-  found = (@breakfast + @notes).filter(note => people.all(person => note.involves(person)))
+  found = involving(people, @breakfast) + involving(people, @notes)
   if found.is_empty() {
     return ["You've overheard nothing that involves {mention_all(people)}."]
   }
