@@ -53,7 +53,7 @@ None.
     never the listener. That's twelve ways to choose the people, and sixty requests.
   - Any of the sixty can turn up, any of the twelve can come first, and none is there every day.
   - Not every set of seven is served, since few would keep rule 14. Two lines always have a verb
-    that's level, and the other five have one verb each of the five.
+    that's level, and each of the five verbs comes once in the other lines.
   - Some line compares the King with the Queen, and some line compares him with the Dowager. The
     errands need both, and the later talk takes them as known.
 - The later talk helps with the errands as if breakfast had been the standard five lines. So it may

@@ -50,8 +50,10 @@ own vowels and tails. Either of those may show rank. "Me", "him or her" and the 
 turned round, so that above and below change places. One verb is irregular, and takes the pronouns'
 tails.
 
-Breakfast is enough to work it all out. If you're stuck, there are six hints, and `tutor` gives the
-right sentences only once you've taken them all. The closing scene has a table of the endings.
+In a dialect, the seed also draws the seven requests at breakfast, so mind who is speaking to whom.
+Any day's breakfast is enough to work it all out. If you're stuck, there are six hints, and `tutor`
+gives the right sentences only once you've taken them all. The closing scene has a table of the
+endings.
 
 ## How sure it is
 
@@ -102,9 +104,12 @@ Each has at least one false implication, and none that the ending didn't declare
 Proved of every dialect that a number can give:
 - No vowel or tail has two uses, and one of feed, pay, advise, serenade and praise is irregular. No
   two of a word's six endings have both the same vowel and the same tail.
-- Breakfast settles it. Any dialect that has the same vowels and tails in those seven lines has the
-  same ones in every sentence. That rests on the tutor's account of the royal family and the Baker
-  being true, which is only tested.
+- On any day, breakfast is seven different requests of the sixty in NOTES.md, and both ladies speak.
+  It compares the King with each of them. Every dialect has the same requests that day, in the same
+  order.
+- On any day, breakfast settles it. Any dialect that has the same vowels and tails in those seven
+  lines has the same ones in every sentence. That rests on the tutor's account of the royal family
+  and the Baker being true, which is only tested.
 
 The proofs start once a line has been read, and stop before anything is put into words. So these are
 only tested:
@@ -116,7 +121,10 @@ only tested:
   that a slip leaves other friendships alone, that a correct request moves only those in it, what
   ends a sulk, and whether a faulty request is obeyed, by the same model.
 - That a dialect changes only how things are said. Each of those days is also played in a dialect,
-  and has to print the same in translation, apart from the table, the score and `tutor`.
+  and has to print the same in translation, apart from breakfast, the table, the score and `tutor`.
+  So breakfast changes nothing about the court, the errands or the later talk.
+- That breakfast varies. Over seeds 0 to 999, each of the sixty requests turns up, and each way to
+  choose the people comes first on some day and is missing on another.
 - That the opening, the six hints and the closing table each give the whole dialect, and the same
   one, for dialects 0 to 999.
 - That a day can be won without a slip or a hint, by a player who reads only the screen, and who
