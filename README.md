@@ -58,14 +58,14 @@ endings.
 ## How sure it is
 
 Proved of a whole turn, in any dialect, whatever you type and whatever came before:
-- Every courtier in the room hears a request, and hears it once. No line changes the beliefs, doubts
-  or mood of a courtier who is out of the room, and only a request changes anyone's.
+- If a request's listener is there, every courtier in the room hears it, and hears it once. Only a
+  request changes anyone's beliefs, doubts or mood, and never if they're out of the room.
 - Each line that goes into your notes has the endings that the grammar demands of its speaker's own
   beliefs, and just the untrue ones are marked. After breakfast, its speaker was in the room.
-- A correct request counts as no slip, takes a quarter of an hour at most, and makes nobody more
-  suspicious or sulky. Anyone whom it moves goes back to their true place, and any friendship that
-  it changes becomes true. If its listener is there and isn't sulking, the errand that it asks for
-  is ticked off.
+- A correct request counts as no slip, and makes nobody more suspicious or sulky. If its listener is
+  there and isn't sulking, the errand that it asks for is ticked off.
+- In a hearer's mind, a correct request can only put people back in their true places, and make
+  friendships true. Others may stay misplaced, so the hearer can still have the order wrong.
 - A line that can't be read leaves the game exactly as it was, and so does a request to someone who
   isn't there. Working out what a line says, or what's wrong with it, can't crash.
 - No line takes more than a quarter of an hour, and a request that's heard takes just that. `look`,
@@ -79,54 +79,59 @@ Proved of a whole turn, in any dialect, whatever you type and whatever came befo
   the Baker.
 
 Proved of each hearer, whatever they believed before:
-- They notice just the endings that are untrue and that they didn't already believe, and take each
-  as an insult, a promotion or a clue by the rules in NOTES.md.
+- They notice an ending just when it implies something untrue that they didn't already believe. They
+  take it as an insult, a promotion or a clue by the rules in NOTES.md.
 - A faulty request in which they notice nothing leaves them exactly as they were.
 - A request with any clue in it adds one doubt, and no other adds any. They begin to sulk just when
   they take an insult to themselves.
-- They end up believing every promotion and insult that they took, if the request's three endings
-  could all be true and it gave them no clue. In any other request, one can be undone only by a
-  later word that gives the same person another rank, by a clue that moves the Baker, or by the
-  unmasking.
-- A request that could be true, and gives them no clue, never talks them out of a rank that it
-  declares. When two people move to make room for its three ranks, no smaller move would do.
+- If a request's three endings could all be true, and it gives them no clue:
+  - They end up believing every promotion and insult that they took from it.
+  - It never talks them out of a rank that it declares. If they shift the people in it so that all
+    three ranks hold, no smaller shift would do.
+  - It never raises someone whose rank it insults.
+- In any other request, a promotion or an insult can be undone only by a later word that gives the
+  same person another rank, by a clue that moves the Baker, or by the unmasking.
 - Someone whose rank was only insulted ends up no higher, and someone who was only promoted no
-  lower, short of the unmasking or a clue that moves the Baker. A request that could be true, and
-  gives no clue, never insults the rank of someone whom it raises. That rests on the Baker's true
-  rank being no higher than the King's, which is only tested.
+  lower, short of the unmasking or a clue that moves the Baker.
 - Short of the unmasking, a slip changes the rank of nobody but those whom the request names, and a
   clue brings the Baker at least level with the hearer. Clues alone change nobody else's rank.
 - After a correct request, they agree with it.
 
-Proved of the tutor: the words that are found at fault are exactly those whose endings are untrue.
-Each has at least one false implication, and none that the ending didn't declare.
+Proved of the tutor: the words found at fault are just those whose endings are untrue. For each, the
+tutor finds something false that the ending implied, and nothing that it didn't imply.
 
 Proved of every dialect that a number can give:
-- No vowel or tail has two uses, and one of feed, pay, advise, serenade and praise is irregular. No
-  two of a word's six endings have both the same vowel and the same tail.
+- No vowel or tail is drawn twice, and one of feed, pay, advise, serenade and praise is picked to be
+  irregular. A word's six endings are all different.
 - On any day, breakfast is seven different requests of the sixty in NOTES.md, and both ladies speak.
   It compares the King with each of them. Every dialect has the same requests that day, in the same
   order.
-- On any day, breakfast settles it. Any dialect that has the same vowels and tails in those seven
-  lines has the same ones in every sentence. That rests on the tutor's account of the royal family
-  and the Baker being true, which is only tested.
+- On any day, breakfast settles the dialect: any other that fits those seven lines has the same
+  endings in every sentence.
 
-The proofs start once a line has been read, and stop before anything is put into words. So these are
-only tested:
+The proofs that breakfast settles the dialect, and that a request never raises someone whom it
+insults, assume that the tutor's account of the royal family and the Baker is true. The first also
+assumes that both ladies start the day with no mistaken beliefs. Those assumptions are only tested.
+
+The proofs start once a line has been read, and stop before anything is put into words. These are
+only tested too:
 - Which lines can be read, and as what, on examples and on typos of real requests.
 - That the screen shows what happened: who took which word as what, who thinks better of it, the
-  spelling of each overheard line, the accuser's last words, the tutor's English and the closing
-  scene. A plain model plays days full of slips, and compares all of these.
-- Exactly where a promotion or an insult leaves its subject, that nobody makes room without need,
-  that a slip leaves other friendships alone, that a correct request moves only those in it, what
-  ends a sulk, and whether a faulty request is obeyed, by the same model.
+  spelling of each overheard line, the warnings not to copy, the accuser's last words and the
+  closing scene. A plain model plays days full of slips, and compares all of these.
+- That the tutor says what was found, and names both rank and closeness if both are wrong, by the
+  same model.
+- Exactly where a promotion or an insult leaves its subject, that nobody is shifted without need,
+  that a slip leaves other friendships alone, that a correct request restores only those in it, what
+  ends a sulk, whether a faulty request is obeyed, and that it takes three clues to unmask you, by
+  the same model.
 - That a dialect changes only how things are said. Each of those days is also played in a dialect,
   and has to print the same in translation, apart from breakfast, the table, the score and `tutor`.
   So breakfast changes nothing about the court, the errands or the later talk.
 - That breakfast varies. Over seeds 0 to 999, each of the sixty requests turns up, and each way to
   choose the people comes first on some day and is missing on another.
-- That the opening, the six hints and the closing table each give the whole dialect, and the same
-  one, for dialects 0 to 999.
+- That the irregular verb and any turned words behave as described above. For dialects 0 to 999, the
+  opening, the six hints and the closing table each give the whole dialect, and the same one.
 - That a day can be won without a slip or a hint, by a player who reads only the screen, and who
   either knows the standard tongue or works out the dialect at breakfast.
 - Everything else: walking, wandering, the choice of errands and the other ways that the day ends.
