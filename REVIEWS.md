@@ -56,3 +56,60 @@ note that's wrong.
   piped into itself.
 - A 100 MB word, `notes` with 2,000,000 names, 20,000 `notes` late in a day and 20 MB of random
   bytes. Each took under a second.
+
+## 2027-01-09, at 4dd05ba
+
+One small bug, which may be only in the wording of a rule. The code is as it was at the review
+above, so its bug and gaps are still open.
+
+### Bug: a courtier who is only promoted can fall
+
+With `--seed 1`:
+
+    Dowager, vosh Queen kol paneth
+    Dowager, vol Abbot kosh panath
+    quit
+
+After the first request, both ladies believe `King > Dowager = Queen > Marshal > ...`. They take the
+second as two promotions and nothing else: 'vol' as "a promotion: the Dowager is your new favorite",
+and 'panath' as one for the Abbot.
+
+**Right answer:** the Dowager is still level with the Queen, whom the request doesn't name. Rule 10
+in NOTES.md says "one whom I only promote doesn't fall", and NOTES.md counts making someone the
+King's friend as a promotion. README.md lists as proved that "someone who was only promoted" ends up
+no lower, short of the unmasking or a clue. There's neither here.
+
+**What it did:** the Dowager drops below the Queen, and at once calls her 'vash'. The closing scene
+has:
+
+    The Dowager and the Queen will go to bed believing:
+      King > Queen = Abbot > Dowager > Marshal > Falconer = Jester > Scribe > Baker
+
+The rule on making room does ask for this move, so the two rules conflict. If rule 10 means only
+promotions in rank, which is all that its claim covers, then it's rule 10 and README.md that are
+wrong.
+
+### Gap for the owner to decide
+
+- **The sixth hint can be had for free.** With `--seed 1 --dialect 7`, `Queen, vx nx panx` lists the
+  pronouns' endings, and `Queen, vol nol mirx` lists the same six, which shows that praise is the
+  irregular verb. `Queen, vol nol panx` lists the regular ones. So a player can find it without
+  reading breakfast, and still be at 8:00 with 0 slips and 0 hints.
+
+### What I tried
+
+- 3,000 days with seeds from the whole range, and about 118,000 requests. Most were chosen to give
+  no clue, so that mistaken beliefs piled up until sundown. A model of NOTES.md, outside the
+  project, agreed with the screen on readings, sulks, doubts, obeying, `fetch`, `dismiss`, `praise`,
+  wandering, every overheard ending and its warning, `notes` with names, the score and the closing
+  ranks. It took the first review's bug as intended. Only the bug above turned up.
+- 20,000 days with seeds and dialects from the whole range, a tenth with the same number for both,
+  by a player who was given no table. Just one dialect fitted each breakfast. Doing the errands in
+  the list's order, the player won every day with no slip or hint, by 14:00.
+- The same input to earlier builds. 600 standard days print just what they did before dialects
+  (7e4fcd9). After breakfast, 4,000 dialect days with slips, `tutor` and hints print just what they
+  did before the last ticket (231cc38).
+- A real terminal: seven minutes idle, a stop and resume, a resize signal, an arrow key, Ctrl-C,
+  Ctrl-D in the middle of a line, and a hangup.
+- Input that's non-blocking, a folder or begins with a byte order mark, output to a full device,
+  odd ways to write an option, and lines that mix a command with a request.
