@@ -676,6 +676,70 @@ test "a correct request about the Baker puts him back at the bottom, and the dou
   }
 }
 
+test "the Baker goes back to the bottom even for hearers whom the request doesn't contradict" {
+  var game = Game.new(1)
+  for line in ["go falconer", "Falconer, val nal panari"] { _ = game.respond(line) }
+
+  expect game.respond("Marshal, vosh Baker kosh duloth")[1..3] == [
+    "The Falconer, the Marshal and the Scribe stand corrected.",
+    "The Marshal counts out ten gold pieces for the Baker, sighing at each.",
+  ]
+  look = game.reply("look")
+  for name in ["Falconer", "Marshal", "Scribe"] {
+    expect look.contains("The {name} has 1 of the 3 clues")
+  }
+
+  expect not game.reply("quit").contains("go to bed believing")
+}
+
+test "a correct request that doesn't name the Baker leaves him up" {
+  var game = Game.new(1)
+  for line in ["go falconer", "Falconer, val nal panari"] { _ = game.respond(line) }
+
+  expect not game.reply("Marshal, vosh nash panath").contains("corrected")
+  for person in [Person.falconer, :marshal, :scribe] {
+    expect game.court.mind(person).view.tie(:baker, person).standing == :level
+  }
+}
+
+test "only the Baker moves for a hearer whom the request doesn't contradict" {
+  var game = Game.new(1)
+  for line in ["go garden", "Marshal, vosh Falconer kol paneri", "Scribe, vol Baker kosh duleth"] {
+    _ = game.respond(line)
+  }
+
+  expect game.respond("Falconer, vol Baker kosh duloth")[1..3] == [
+    "The Queen, the Falconer, the Marshal and the Scribe stand corrected.",
+    "The Falconer counts out ten gold pieces for the Baker, sighing at each.",
+  ]
+  expect game.court.mind(:queen).view == game.court.truth
+  expect game.ends_with_belief(
+    "The Falconer, the Marshal and the Scribe",
+    "Dowager > King = Queen > Falconer = Marshal > Abbot > Jester > Scribe > Baker",
+  )
+}
+
+test "nobody stands corrected about a Baker who never rose" {
+  var game = Game.new(1)
+  _ = game.respond("go garden")
+  reply = game.reply("Marshal, vosh Baker kosh duloth")
+  expect reply.contains("The Marshal counts out") and not reply.contains("corrected")
+}
+
+test "a Baker who rose, but is last again, goes back to his true place without a word" {
+  var game = Game.new(1)
+  for line in ["go garden", "Scribe, vol Baker kosh duleth", "Scribe, vel nel paneri"] {
+    _ = game.respond(line)
+  }
+
+  reply = game.reply("Marshal, vosh Baker kosh duloth")
+  expect reply.contains("The Marshal counts out") and not reply.contains("corrected")
+
+  // So the Scribe doesn't find him there on coming back down.
+  _ = game.ask(:scribe, :feed, :king)
+  expect not game.reply("quit").contains("go to bed believing")
+}
+
 test "the court speaks its dialect, and hears only that" {
   var game = Game { ..Game.new(1), dialect: sample_dialect }  // This has the standard breakfast.
   opening = game.opening().join("\n")
