@@ -782,6 +782,24 @@ fn Game.make(edit self, move: Move) {
   }
 }
 
+test "after any slips, all who hear a correct request about the Baker have him last" (
+  seed: u32,
+  moves: List<Move>,
+) {
+  var game = Game.new(seed)
+  for move in moves {
+    game.make(move)
+    if game.is_over() { break }
+    hearers = game.court.company()
+    var told = copy game
+    _ = told.ask(hearers.first() else continue, :pay, :baker)
+    for hearer in hearers {
+      view = told.court.mind(hearer).view
+      expect Person.all.filter(person => view.rank(person) <= view.rank(:baker)) == [:baker]
+    }
+  }
+}
+
 test "the later talk doesn't depend on who was compared at breakfast" (seed: u32) {
   // An errand needs the Baker's place against the King, which the standard breakfast doesn't show.
   request = Request { speaker: :queen, listener: :king, verb: :praise, object: :baker }

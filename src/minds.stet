@@ -55,6 +55,10 @@ pub spec fn has_no_usurper(view: View) -> Bool {
   }
 }
 
+pub spec fn has_baker_last(view: View) -> Bool {
+  every person: Person { person == :baker or view.rank(:baker) < view.rank(person) }
+}
+
 // Whether one of the King's pronouns looks up to anyone but the Dowager or the Baker.
 spec fn names_a_usurper(sentence: Sentence) -> Bool {
   request = sentence.request
@@ -410,6 +414,26 @@ pub fn Mind.hear(
       and @doubts == old @doubts
       and @sulks_until == old @sulks_until
       and is_no_worse(old self, self, truth)
+  }
+
+  // If it's about the Baker, it leaves him in his true place, wherever the courtier had him.
+  spec is_about_baker = sentence.request.object == :baker
+  claim if is_grammatical(truth, sentence) and is_about_baker {
+    @view.rank(:baker) == truth.rank(:baker)
+  }
+
+  // They stand corrected just if it contradicts them, or names a Baker whom they didn't have last.
+  claim (result == :corrected)
+    == (is_grammatical(truth, sentence)
+      and (not is_grammatical(old @view, sentence)
+        or (is_about_baker and not has_baker_last(old @view))))
+
+  // If it doesn't contradict them, nothing else changes.
+  claim if is_grammatical(truth, sentence) and is_grammatical(old @view, sentence) {
+    every a: Person {
+      (@view.rank(a) == (old @view).rank(a) or (a == :baker and is_about_baker))
+        and every b: Person { @view.are_close(a, b) == (old @view).are_close(a, b) }
+    }
   }
 
   // No slip gets past a courtier who knows the truth.

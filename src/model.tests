@@ -76,7 +76,13 @@ pub fn Belief.hear(
   turn: Int,
 ) -> List<Text> {
   if words.all(word => truth.agrees(word)) {
-    if words.all(word => @agrees(word)) { return [] }
+    if words.all(word => @agrees(word)) {
+      if not words.any(word => word.person == :baker) { return [] }
+      was_last = Person.all.count(person => @sign(:baker, person) < 0) == Person.all.size - 1
+      @ranks[:baker] = truth.rank(:baker)
+      return if was_last { [] } else { ["corrected."] }
+    }
+
     for word in words {
       for person in [word.person, word.other] { @ranks[person] = truth.rank(person) }
       @bind(word.person, word.other, word.is_close)
