@@ -30,6 +30,8 @@ None.
 16. The seed alone decides the requests at a dialect's breakfast, and their order.
 17. Whatever is said at breakfast, and whatever I type, the court, the errands and all the later
     talk are those of the same seed in the standard tongue.
+18. Everyone who hears a correct request that names the Baker then believes that he ranks below
+    everyone else.
 
 ## Other rules
 - Without `--dialect`, the court speaks the standard tongue, which is the same every day. Its five
@@ -101,7 +103,9 @@ None.
 - A faultless request that contradicts a hearer puts the people in it back in their true places, for
   that hearer, at no cost. It restores only them, even if that leaves them misplaced against someone
   else.
-- A correct request about the Baker puts him back at the bottom, and the hearer's doubt stays.
+- A correct request about the Baker puts him back in his true place for every hearer, and their
+  doubts stay. If it doesn't contradict them, nobody else moves. Those who had him level with or
+  above anyone "stand corrected", in the same line as those whom it contradicts.
 - A courtier obeys unless they noticed a slip in the request, or are sulking. Nobody obeys the
   request that unmasks you.
 - Only a courtier who hears an insult to themselves sulks. That lasts an hour and a half, or until

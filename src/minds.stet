@@ -386,10 +386,24 @@ fn Mind.stand_corrected(edit self, truth: View, sentence: Sentence) {
   @view.copy_tie(request.listener, request.object, from: truth)
 }
 
+// Takes in a faultless request.
+fn Mind.accept(edit self, truth: View, sentence: Sentence) -> Impression {
+  if not words_at_fault(@view, sentence).is_empty() {
+    @stand_corrected(truth, sentence)
+    return :corrected
+  }
+
+  // The endings compare the Baker with only two people, so they can fit though he's misplaced.
+  if sentence.request.object != :baker { return :unremarkable }
+  was_last = Person.all.all(person => person == :baker or @view.rank(person) > @view.rank(:baker))
+  @view.set_rank(:baker, truth.rank(:baker))
+  if was_last { :unremarkable } else { :corrected }
+}
+
 // What a courtier made of a request.
 pub type Impression =
   | unremarkable
-  | corrected  // It was faultless, and contradicted something that they believed.
+  | corrected  // It was faultless, and set right something that they believed.
   | noticed(List<Reaction>)
 
 pub fn Impression.reactions(self) -> List<Reaction> {
@@ -508,11 +522,7 @@ pub fn Mind.hear(
     }
   }
 
-  if words_at_fault(truth, sentence).is_empty() {
-    if words_at_fault(@view, sentence).is_empty() { return :unremarkable }
-    @stand_corrected(truth, sentence)
-    return :corrected
-  }
+  if words_at_fault(truth, sentence).is_empty() { return @accept(truth, sentence) }
 
   before = copy @view
   reactions = @react(truth, sentence)
