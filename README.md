@@ -66,6 +66,8 @@ Proved of a whole turn, in any dialect, whatever you type and whatever came befo
   there and isn't sulking, the errand that it asks for is ticked off.
 - In a hearer's mind, a correct request can only put people back in their true places, and make
   friendships true. Others may stay misplaced, so the hearer can still have the order wrong.
+- Until the day is over, everyone who hears a correct request then agrees with it. If it names the
+  Baker, they believe that he ranks below everyone else.
 - A line that can't be read leaves the game exactly as it was, and so does a request to someone who
   isn't there. Working out what a line says, or what's wrong with it, can't crash.
 - No line takes more than a quarter of an hour, and a request that's heard takes just that. `look`,
@@ -78,7 +80,7 @@ Proved of a whole turn, in any dialect, whatever you type and whatever came befo
 - Until a courtier unmasks you, they never believe that anyone outranks the King but the Dowager or
   the Baker.
 
-Proved of each hearer, whatever they believed before:
+Proved of each hearer, whatever the day has led them to believe:
 - They notice an ending just when it implies something untrue that they didn't already believe. They
   take it as an insult, a promotion or a clue by the rules in NOTES.md.
 - A faulty request in which they notice nothing leaves them exactly as they were.
@@ -95,7 +97,10 @@ Proved of each hearer, whatever they believed before:
   lower, short of the unmasking or a clue that moves the Baker.
 - Short of the unmasking, a slip changes the rank of nobody but those whom the request names, and a
   clue brings the Baker at least level with the hearer. Clues alone change nobody else's rank.
-- After a correct request, they agree with it.
+- A correct request that names the Baker leaves him in his true place. If a correct request doesn't
+  contradict them, it changes nothing else.
+- They stand corrected just when a correct request contradicts them, or names the Baker while they
+  have him level with or above anyone.
 
 Proved of the tutor: the words found at fault are just those whose endings are untrue. For each, the
 tutor finds something false that the ending implied, and nothing that it didn't imply.

@@ -2,7 +2,8 @@
 import random { Rng }
 import ./grammar { Request, Sentence, inflect, is_grammatical }
 import ./minds {
-  Impression, Mind, Reaction, has_no_usurper, is_loyal, is_no_more_upset, is_no_worse,
+  Impression, Mind, Reaction, has_no_usurper, is_above, is_convinced, is_loyal, is_no_more_upset,
+  is_no_worse, max_fall,
 }
 import ./people { Person, head_count, officers }
 import ./views { View }
@@ -28,10 +29,15 @@ pub type Court {
   // Until a courtier unmasks the player, they never believe that anyone outranks the King but the
   // Dowager or the Baker.
   claim has_no_usurper(@truth) and every mind in @minds { is_loyal(mind, @truth) }
+  claim is_baker_shut_away(@rooms)
+
+spec fn is_baker_shut_away(rooms: [Room; head_count]) -> Bool {
+  rooms[Int(Person.baker)] == :bakehouse and rooms[Int(Person.king)] != :bakehouse
+}
 
 // Everyone starts the day believing the truth.
 pub fn Court.new(truth: View, rooms: [Room; head_count]) -> Court {
-  proved require has_no_usurper(truth)
+  proved require has_no_usurper(truth) and is_baker_shut_away(rooms)
 
   Court { truth, minds: [Mind.new(truth); head_count], rooms }
 }
@@ -39,6 +45,7 @@ pub fn Court.new(truth: View, rooms: [Room; head_count]) -> Court {
 // The royal family and the Baker stand the same every day, which gives the player a foothold.
 fn deal_truth(edit rng: Rng) -> View {
   claim has_no_usurper(result)
+  claim result.rank(:baker) == 0 and is_above(result, floor_after(0))
 
   var truth = View.new()
   truth.set_rank(:dowager, 6 * rung)
@@ -126,6 +133,28 @@ pub spec fn upsets_nobody(before: Court, after: Court) -> Bool {
   every person: Person { is_no_more_upset(before.mind(person), after.mind(person)) }
 }
 
+// After this many turns, slips can't have sunk anyone as low as this.
+spec fn floor_after(turns: Int) -> Int { rung - 1 - turns * max_fall }
+
+// The Baker's true place is a whole rung below everyone else, and slips have closed little of that
+// gap in any mind. He's never a listener, so no verb can put someone next to him.
+pub spec fn has_room_for_baker(court: Court, turns: Int) -> Bool {
+  opaque
+  turns >= 0
+    and court.truth.rank(:baker) == 0
+    and is_above(court.truth, floor_after(0))
+    and every person: Person {
+      court.mind(person).is_sure() or is_above(court.mind(person).view, floor_after(turns))
+    }
+}
+
+pub spec fn convinces_the_room(sentence: Sentence, before: Court, after: Court) -> Bool {
+  opaque
+  every person: Person {
+    if is_present(before, person) { is_convinced(after.mind(person).view, sentence) }
+  }
+}
+
 pub data Hearing { hearer: Person, impression: Impression }
 
 pub fn Hearing.reactions(self) -> List<Reaction> { @impression.reactions() }
@@ -164,6 +193,15 @@ pub fn Court.proclaim(edit self, sentence: Sentence, turn: Int) -> List<Hearing>
     }
   }
 
+  // While nobody can have sunk to the Baker's true place, a correct request convinces them all.
+  spec had_room = has_room_for_baker(old self, turn) and sentence.request.listener != :baker
+  spec should_convince = had_room
+    and floor_after(turn) >= 0
+    and is_grammatical(old @truth, sentence)
+    and every person: Person { not (old self).mind(person).is_sure() }
+  claim if had_room { has_room_for_baker(self, turn + 1) }
+  claim if should_convince { convinces_the_room(sentence, old self, self) }
+
   claim @truth == old @truth and @rooms == old @rooms
 
   var hearings = List<Hearing>()
@@ -177,6 +215,16 @@ pub fn Court.proclaim(edit self, sentence: Sentence, turn: Int) -> List<Hearing>
     invariant every hearing in hearings {
       (@mind(hearing.hearer), hearing.impression)
         == (old self).mind(hearing.hearer).after_hearing(hearing.hearer, @truth, sentence, turn)
+    }
+
+    invariant if had_room {
+      every person: Person {
+        @mind(person).is_sure() or is_above(@mind(person).view, floor_after(turn) - max_fall)
+      }
+    }
+
+    invariant if should_convince {
+      every hearing in hearings { is_convinced(@mind(hearing.hearer).view, sentence) }
     }
 
     impression = @minds[Int(hearer)].hear(hearer, @truth, sentence, turn)

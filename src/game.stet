@@ -4,7 +4,10 @@ part promises, requests
 import random { Rng }
 import ./chatter
 import ./commands { Command, Confusion, read_command }
-import ./court { Court, Room, is_present, open_rooms, spares_the_absent, upsets_nobody }
+import ./court {
+  Court, Room, convinces_the_room, has_room_for_baker, is_present, open_rooms, spares_the_absent,
+  upsets_nobody,
+}
 import ./day
 import ./dialects { Dialect, standard }
 import ./endings { Ending }
@@ -38,6 +41,7 @@ pub type Game {
 pub fn Game.new(seed: u32, dialect: Dialect = standard) -> Game {
   claim every note in result.breakfast + result.notes { is_faithful(note, result.court) }
   claim result.breakfast.map(note => note.sentence.request) == chatter.breakfast(seed, dialect)
+  claim has_room_for_baker(result.court, result.turn)
 
   var rng = random.new(seed)
   court = Court.deal(edit rng)
@@ -103,6 +107,18 @@ pub fn Game.respond(edit self, line: Str) -> List<Text> {
       } else {
         @errands == old @errands
       }
+  }
+
+  // Every day starts with room for the Baker, and every turn keeps it. So until the day is over,
+  // all who hear a correct request agree with it, and have him last if it's about him.
+  spec had_room = has_room_for_baker(old @court, old @turn)
+  claim if had_room { has_room_for_baker(@court, @turn) }
+  claim if had_room
+      and not (old self).is_over()
+      and read_command(line, @dialect) returns :say(sentence)
+      and is_present(old @court, sentence.request.listener)
+      and is_grammatical(old @court.truth, sentence) {
+    convinces_the_room(sentence, old @court, @court)
   }
 
   // A line that can't be read costs nothing, and nor does a request to someone who isn't there.

@@ -55,9 +55,21 @@ pub spec fn has_no_usurper(view: View) -> Bool {
   }
 }
 
-pub spec fn has_baker_last(view: View) -> Bool {
-  every person: Person { person == :baker or view.rank(:baker) < view.rank(person) }
+// Everyone but the Baker has a higher rank than this.
+pub spec fn is_above(view: View, floor: Int) -> Bool {
+  every person: Person { person == :baker or view.rank(person) > floor }
 }
+
+spec fn has_baker_last(view: View) -> Bool { is_above(view, view.rank(:baker)) }
+
+// The view agrees with the request, and has the Baker last if it's about him.
+pub spec fn is_convinced(view: View, sentence: Sentence) -> Bool {
+  is_grammatical(view, sentence) and (sentence.request.object != :baker or has_baker_last(view))
+}
+
+// No request can lower the foot of the court by more than this, in anyone's mind. That's a step for
+// each word, and two for making room.
+pub const max_fall = 5
 
 // Whether one of the King's pronouns looks up to anyone but the Dowager or the Baker.
 spec fn names_a_usurper(sentence: Sentence) -> Bool {
@@ -191,6 +203,12 @@ fn Mind.take_in(edit self, before: Mind, truth: View, sentence: Sentence, slot: 
       }
   }
 
+  claim every floor: Int {
+    if sentence.request.listener != :baker and is_above(old @view, floor) {
+      is_above(@view, floor - 1)
+    }
+  }
+
   implication = try before.notice(truth, sentence, slot)
   reading = @reading_of(implication, before.view, sentence)
   if reading != :clue { @believe(implication) }
@@ -234,6 +252,17 @@ fn Mind.react(edit self, truth: View, sentence: Sentence) -> List<Reaction> {
 
   claim has_right_subjects(sentence, result)
   claim keeps_safe_ranks(old @view, @view, sentence)
+
+  // Each word lowers the foot of the court by a step at most. If the verb doesn't look down on its
+  // object, then even the Baker ends up no lower than that.
+  claim every floor: Int {
+    if named.listener != :baker and is_above(old @view, floor) {
+      is_above(@view, floor - 3)
+        and if has_baker_last(truth) and every reaction in result { reaction.reading != :clue } {
+          sentence.verb.standing == :below or @view.rank(named.object) > floor - 3
+        }
+    }
+  }
 
   // These aren't a loop, so that the prover can follow each word in turn.
   before = copy self
@@ -336,6 +365,16 @@ fn Mind.make_room(edit self, sentence: Sentence) {
 
   claim @view == old @view or moves_object_to_pronoun(old @view, @view, sentence)
 
+  // The listener can sink to the Baker's place only if the verb doesn't look down on him.
+  claim every floor: Int {
+    if sentence.request.listener != :baker
+        and is_above(old @view, floor)
+        and (sentence.verb.standing == :below
+          or (old @view).rank(sentence.request.object) > floor) {
+      is_above(@view, floor - 2)
+    }
+  }
+
   // No other way to make them hold would move the two of them less.
   claim every other: View {
     if ranks_agree(other, sentence) and other.rank(:king) == @view.rank(:king) {
@@ -421,10 +460,9 @@ pub fn Mind.hear(
   require owner != :king and owner != :baker
   require sentence.request.speaker == :king
 
-  // Correct speech is never punished, and leaves the courtier agreeing with it.
+  // Correct speech is never punished.
   claim if is_grammatical(truth, sentence) {
     result is not :noticed(_)
-      and is_grammatical(@view, sentence)
       and @doubts == old @doubts
       and @sulks_until == old @sulks_until
       and is_no_worse(old self, self, truth)
@@ -434,6 +472,15 @@ pub fn Mind.hear(
   spec is_about_baker = sentence.request.object == :baker
   claim if is_grammatical(truth, sentence) and is_about_baker {
     @view.rank(:baker) == truth.rank(:baker)
+  }
+
+  // It leaves them agreeing with it, so long as the Baker's true place is still the bottom. The
+  // claims on `Game.respond` show that it is, all day.
+  spec is_baker_crowded = is_about_baker
+    and is_grammatical(truth, sentence)
+    and not (has_baker_last(truth) and is_above(old @view, truth.rank(:baker)))
+  claim if is_grammatical(truth, sentence) and not is_baker_crowded {
+    is_convinced(@view, sentence)
   }
 
   // They stand corrected just if it contradicts them, or names a Baker whom they didn't have last.
@@ -463,6 +510,16 @@ pub fn Mind.hear(
 
   // Nothing that's said can talk a courtier into a usurper.
   claim if has_no_usurper(truth) and is_loyal(old self, truth) { is_loyal(self, truth) }
+
+  // Short of the unmasking, nobody sinks far below whoever was lowest, not counting the Baker.
+  claim every floor: Int {
+    if sentence.request.listener != :baker
+        and has_baker_last(truth)
+        and is_above(truth, floor)
+        and is_above(old @view, floor) {
+      @is_sure() or is_above(@view, floor - max_fall)
+    }
+  }
 
   // Whatever they've heard before, they notice just the slips that they should, and take each as
   // the rules say. It's a clue that brings doubt, and an insult to themselves that brings a sulk.
@@ -507,7 +564,7 @@ pub fn Mind.hear(
   }
 
   // A request that could be true, and gives no clue, never costs them a rank that it declares.
-  claim if @doubts == old @doubts and agrees_with_itself(sentence) {
+  claim if @doubts == old @doubts and agrees_with_itself(sentence) and not is_baker_crowded {
     every slot: Slot {
       if rank_agrees(old @view, sentence, slot) { rank_agrees(@view, sentence, slot) }
     }
