@@ -183,6 +183,31 @@ test "hints come one at a time, and neither they nor the words take time" {
   expect game.reply("quit").ends_with("by 8:00, with 0 slips and 5 hints.")
 }
 
+const hint_refusal =
+  "For the next hint, type 'hint' alone. " + "To reread one that you've taken, add its number."
+
+test "a hint can be reread by its number, and anything else after hint is refused" {
+  var game = Game.new(1)
+  first = game.respond("hint")
+  _ = game.respond("hint")
+  expect game.respond("hint 1") == first
+  for rest in ["3", "0", "99999999999999999999", "1 2", "please", "the", "to 1", "+1", "one"] {
+    expect game.reply("hint {rest}") == hint_refusal
+  }
+
+  expect game.reply("quit").ends_with("by 8:00, with 0 slips and 2 hints.")
+}
+
+test "asking for a dialect's sixth hint by number gives nothing away" {
+  var game = Game.new(1, dialects.draw(7))
+  for _ in 0..5 { _ = game.respond("hint") }
+
+  expect game.reply("hint 6") == hint_refusal
+  _ = game.respond("Queen, vul niya panish")
+  review = game.reply("tutor")
+  expect review.contains("Take every hint") and not review.contains("The king would say")
+}
+
 test "words that are taken the same way share a line" {
   var game = Game.new(1)
   expect game.respond("Queen, val nol paneri")[1]
