@@ -154,6 +154,10 @@ pub fn Game.respond(edit self, line: Str) -> List<Text> {
     identical(self, Game { ..old self, hints_taken: @hints_taken })
   }
 
+  // Only `hint` alone counts as a hint, and as just one.
+  claim @hints_taken == old @hints_taken
+    or (words.split(line) == ["hint"] and @hints_taken == old @hints_taken + 1)
+
   // Even a faulty request can't undo an errand, or do one that it didn't ask for.
   claim if read_command(line, @dialect) returns :say(sentence) {
     @errands == old @errands or ticks_off(sentence.request, old @errands, @errands)

@@ -1,6 +1,8 @@
 // Lines that are a few keystrokes from a request, which random text never is.
+import ./dialects
 import ./game { Game }
 import ./layout
+import ./lessons
 
 type Key = Int where 0 <= it < 12
 type Place = Int where 0 <= it < 40
@@ -95,6 +97,43 @@ test "no line gives up the crown but quit alone" (before: List<Token>, after: Li
   expect game.is_over() == (typed.size == 1)
   if typed[0] == :quit and typed.size > 1 {
     expect reply == ["To give up the crown, type 'quit' alone."] and game == Game.new(1)
+  }
+}
+
+type Digit = Int where 0 <= it <= 9
+type Extra = word(Token) | number(Digit) | hint
+
+fn Extra.spelling(self) -> Text {
+  match self {
+    :word(token) => token.name
+    :number(digit) => "{digit}"
+    :hint => "hint"
+  }
+}
+
+test "no line counts a hint or shows a new one but hint alone" (
+  before: List<Extra>,
+  after: List<Extra>,
+  digit: Digit,
+) {
+  dialect = each(dialects.standard, dialects.draw(7))
+  hints = lessons.hints(dialect)
+  typed = each(before, []) + [Extra.hint] + each(after, [Extra.number(digit)], [])
+  line = typed.map(extra => extra.spelling()).join(" ")
+  var start = Game.new(1, dialect)
+  for taken in 0..=hints.size {
+    counted = if line == "hint" { min(taken + 1, hints.size) } else { taken }
+    due: List<Text> = match typed {
+      [:hint] => copy hints[..counted]
+      [:hint, :number(number)] if 1 <= number <= taken => [hints[number - 1]]
+      else => []
+    }
+
+    var game = copy start
+    reply = game.respond(line).join("\n")
+    expect hints.filter(hint => reply.contains(hint)) == due
+    expect (game == start) == (counted == taken)
+    _ = start.respond("hint")
   }
 }
 
