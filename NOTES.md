@@ -32,6 +32,7 @@ None.
     talk are those of the same seed in the standard tongue.
 18. Everyone who hears a correct request that names the Baker then believes that he ranks below
     everyone else.
+19. Only `hint` alone ever counts as a hint, or shows one that I haven't taken.
 
 ## Other rules
 - Without `--dialect`, the court speaks the standard tongue, which is the same every day. Its five
@@ -119,5 +120,8 @@ None.
   `?` or quotes, whether straight or curly. Any other mark is part of a word.
 - Only `quit` alone gives up the crown. With more words, even "the" or "to", it's refused and costs
   nothing. `listen` ignores extra words.
+- `hint` and the number of a hint that's been taken, in the digits 0 to 9, shows just that hint. With
+  any other number or word, even "the" or "to", it's refused and costs nothing. Marks are ignored as
+  in any line, so `hint -1` is `hint 1`.
 - The closing scene shows mistaken ranks, but not mistaken friendships.
 - When the input ends, the game stops with no closing scene. Nothing is saved.

@@ -35,6 +35,7 @@ of it.
 | `notes`, `notes abbot king` | reread what you've overheard, or just the lines about those people |
 | `errands`, `look` | see the king's list, or who is where |
 | `words`, `hint` | get the stems, or one more piece of the grammar |
+| `hint 1` | reread a hint that you've taken, for free |
 | `tutor` | go over your slips, with the right sentences |
 | `help`, `quit` | |
 
@@ -72,6 +73,7 @@ Proved of a whole turn, in any dialect, whatever you type and whatever came befo
   isn't there. Working out what a line says, or what's wrong with it, can't crash.
 - No line takes more than a quarter of an hour, and a request that's heard takes just that. `look`,
   `notes`, `errands`, `tutor`, `words`, `hint` and `help` change nothing but the count of hints.
+- The count of hints changes only if the line's one word is `hint`, and then by one.
 - No request undoes an errand, or does one that it didn't ask for.
 - The tutor keeps every faulty request that was heard, and neither the true court nor the dialect
   ever changes.
@@ -121,6 +123,7 @@ assumes that both ladies start the day with no mistaken beliefs. Those assumptio
 The proofs start once a line has been read, and stop before anything is put into words. These are
 only tested too:
 - Which lines can be read, and as what, on examples and on typos of real requests.
+- That the screen has just the hints that are due, on lines that mix `hint` with other words.
 - That the screen shows what happened: who took which word as what, who thinks better of it, the
   spelling of each overheard line, the warnings not to copy, the accuser's last words and the
   closing scene. A plain model plays days full of slips, and compares all of these.

@@ -16,15 +16,18 @@ pub type Command =
   | tutor
   | vocabulary
   | hint
+  | reread_hint(number: Int)
   | help
   | quit
 
-pub type Confusion = unknown_command | unknown_place | unknown_person | wordy_quit
+pub type Confusion = unknown_command | unknown_place | unknown_person | unknown_hint | wordy_quit
 
 pub table Confusion.advice(self) -> Text {
   :unknown_command => "The tutor doesn't follow. Try 'help'."
   :unknown_place   => "You can go to the hall, the garden, the library or a courtier."
   :unknown_person  => "Nobody at court goes by that name. Try 'look'."
+  :unknown_hint    =>
+    "For the next hint, type 'hint' alone. " + "To reread one that you've taken, add its number."
   :wordy_quit      => "To give up the crown, type 'quit' alone."
 }
 
@@ -36,9 +39,19 @@ fn read_destination(operands: [Text]) -> Command {
   :visit(Person.from_name(name) else fail Confusion.unknown_place)
 }
 
+// A hint can't be unseen, so here even "the" and "to" count as more words.
+fn read_hint(all_words: [Text]) -> Command {
+  match all_words {
+    ["hint"] => :hint
+    ["hint", digits] => :reread_hint(digits.parse_digits(10) else fail Confusion.unknown_hint)
+    else => fail Confusion.unknown_hint
+  }
+}
+
 pub fn read_command(line: Str, dialect: Dialect) -> Command {
   // A crash would cost the player the whole day.
   claim never panics
+  claim if succeeds and result == :hint { words.split(line) == ["hint"] }
 
   all_words = words.split(line)
   typed = all_words.filter(word => word != "the" and word != "to")
@@ -53,7 +66,7 @@ pub fn read_command(line: Str, dialect: Dialect) -> Command {
     "say" => :say(words.read_sentence(dialect, operands))
     "tutor" => :tutor
     "words" => :vocabulary
-    "hint" => :hint
+    "hint" => read_hint(all_words)
     "help" => :help
     // Nothing is saved, so here even "the" and "to" count as more words.
     "quit" => if all_words.size == 1 { :quit } else { fail Confusion.wordy_quit }

@@ -178,6 +178,10 @@ pub fn Game.respond(edit self, line: Str) -> List<Text> {
     }
   }
 
+  if command is :reread_hint(number) and not (1 <= number <= @hints_taken) {
+    return [Confusion.unknown_hint.advice()]
+  }
+
   reply = @carry_out(command)
   closing = if @ending() is some(ending) { @epilogue(ending) } else { [@status()] }
   if reply.is_empty() { closing } else { reply + [""] + closing }
@@ -196,6 +200,8 @@ fn Game.epilogue(self, ending: Ending) -> List<Text> {
 }
 
 fn Game.carry_out(edit self, command: Command) -> List<Text> {
+  proved require if command is :reread_hint(number) { 1 <= number <= @hints_taken }
+
   match command {
     :look => @look()
     :go(room) => @go(room)
@@ -207,6 +213,7 @@ fn Game.carry_out(edit self, command: Command) -> List<Text> {
     :errands => @list_errands()
     :vocabulary => lessons.vocabulary()
     :hint => @hint()
+    :reread_hint(number) => [@hint_line(number)]
     :help => lines_of(story.help)
     :quit => {
       @has_quit = true
@@ -313,7 +320,13 @@ fn Game.list_errands(self) -> List<Text> {
 
 // Returns the next hint, after those that were given before.
 fn Game.hint(edit self) -> List<Text> {
+  if @hints_taken < lessons.hints(@dialect).size { @hints_taken += 1 }
+  List.filled_by(@hints_taken, at => @hint_line(at + 1))
+}
+
+fn Game.hint_line(self, number: Int) -> Text {
+  proved require 1 <= number <= @hints_taken
+
   hints = lessons.hints(@dialect)
-  if @hints_taken < hints.size { @hints_taken += 1 }
-  List.filled_by(@hints_taken, at => "Hint {at + 1} of {hints.size}: {hints[at]}")
+  "Hint {number} of {hints.size}: {hints[number - 1]}"
 }

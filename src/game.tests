@@ -208,6 +208,13 @@ test "asking for a dialect's sixth hint by number gives nothing away" {
   expect review.contains("Take every hint") and not review.contains("The king would say")
 }
 
+test "help offers to reread a hint, and promises no sentences from the tutor" {
+  var game = Game.new(1, each(standard, sample_dialect))
+  help = game.respond("help")
+  expect help.has("  hint 1           reread a hint that you've taken")
+  expect help.has("  tutor            go over your slips")
+}
+
 test "words that are taken the same way share a line" {
   var game = Game.new(1)
   expect game.respond("Queen, val nol paneri")[1]

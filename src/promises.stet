@@ -49,5 +49,5 @@ spec fn stops_at_unmasking(before: Game, after: Game) -> Bool {
 }
 
 spec fn is_lookup(command: Command) -> Bool {
-  command is :look | :notes(_) | :errands | :tutor | :vocabulary | :hint | :help
+  command is :look | :notes(_) | :errands | :tutor | :vocabulary | :hint | :reread_hint(_) | :help
 }

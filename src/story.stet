@@ -36,9 +36,10 @@ pub const help = """
     notes            reread what you've overheard
     notes Abbot King reread just the lines that involve both of these
     look             see who is where, and who is sulking or suspicious
-    tutor            go over your slips, and hear what you should have said
+    tutor            go over your slips
     words            see the stems, and the shape of a request
     hint             have the tutor give away one more piece of the grammar
+    hint 1           reread a hint that you've taken
     quit             give up the crown
   """
 

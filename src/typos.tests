@@ -132,7 +132,9 @@ test "no line counts a hint or shows a new one but hint alone" (
     var game = copy start
     reply = game.respond(line).join("\n")
     expect hints.filter(hint => reply.contains(hint)) == due
-    expect (game == start) == (counted == taken)
+    is_listening = typed.first_where(extra => extra is not :word(:the | :to)) == :word(:listen)
+    expect (game == start) == (counted == taken and not is_listening)
+    expect game.respond("quit").last() is some(score) and score.contains(" and {counted} hint")
     _ = start.respond("hint")
   }
 }
