@@ -52,3 +52,12 @@ test "a dialect's number has the range of a seed, and needs no seed" with scenar
       .ends_with("\nDay 1 in dialect 7: 0 of 8 errands by 8:00, with 0 slips and 0 hints.\n\n")
   })
 }
+
+test "the opening says how to play the day again" with scenarios {
+  with_program(() => {
+    for options in ["--seed 1", "--seed 1 --dialect 0", "--seed 4294967295 --dialect 4294967295"] {
+      expect run_command(options, input: "").stdout
+        .starts_with("SPEAKING UNDER THE CROWN\nTo play this day again, use {options}.\n\n")
+    }
+  })
+}
