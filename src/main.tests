@@ -61,3 +61,16 @@ test "the opening says how to play the day again" with scenarios {
     }
   })
 }
+
+test "the options in any opening play that day again, word for word" (seed: u32, dialect: u32)
+    with scenarios {
+  given = [each("", "--dialect {dialect}"), each("", "--seed {seed}")].join(" ")
+  input = each("", "listen\nQueen, val nel paneri\ngo garden\nlisten\nhint\nhint\nlook\nquit\n")
+  with_program(() => {
+    first = run_command(given, input: input)
+    offers =
+      first.stdout.lines().filter_map(row => row.strip_prefix("To play this day again, use "))
+    expect offers.size == 1
+    expect run_command(offers[0].trim_suffix("."), input: input) == first
+  })
+}
