@@ -33,6 +33,7 @@ None.
 18. Everyone who hears a correct request that names the Baker then believes that he ranks below
     everyone else.
 19. Only `hint` alone ever counts as a hint, or shows one that I haven't taken.
+20. The options that an opening gives play that same day again, word for word.
 
 ## Other rules
 - Without `--dialect`, the court speaks the standard tongue, which is the same every day. Its five
@@ -47,8 +48,8 @@ None.
     places. "You" never is.
   - One of feed, pay, advise, serenade and praise is irregular. It takes the pronouns' tails, and is
     otherwise like any verb.
-- The opening says that there's a new dialect with one irregular verb, and no more. `words` and
-  `help` are the same as in the standard tongue.
+- The opening gives a dialect's number, and says that it's new and has one irregular verb, and no
+  more. `words` and `help` are the same as in the standard tongue.
 - The standard tongue has the same five lines of breakfast every day. A dialect has seven different
   requests, which go into the notes in the order spoken:
   - The Queen and the Dowager both speak, and nobody else does. Each asks the King or the other lady

@@ -9,6 +9,8 @@ every pronoun and verb ending says who outranks whom, and who is close to whom.
     tmp/main --seed 1     # the same day every time
     tmp/main --dialect 7  # a new day, in a dialect that you have yet to work out
 
+Nothing is saved, but the line below the title gives the options that start the same day again.
+
 ## Playing
 
 Work out the endings, and the order of the court, from what you overhear:
@@ -142,6 +144,7 @@ only tested too:
   opening, the six hints and the closing table each give the whole dialect, and the same one.
 - That a day can be won without a slip or a hint, by a player who reads only the screen, and who
   either knows the standard tongue or works out the dialect at breakfast.
+- That the options in an opening play the same day again, word for word.
 - Everything else: walking, wandering, the choice of errands and the other ways that the day ends.
 
 Checked as the game runs: that only the King's requests are heard, never by the King or the Baker,

@@ -67,7 +67,10 @@ pub fn Game.is_over(self) -> Bool { @ending() is not none }
 
 pub fn Game.opening(self) -> List<Text> {
   news: List<Text> = if @dialect.is_standard() { [] } else { ["", story.new_dialect] }
-  lines_of(story.introduction)
+  dialect_option = if @dialect.number is some(number) { " --dialect {number}" } else { "" }
+  replay = "To play this day again, use --seed {@seed}{dialect_option}."
+  [story.title, replay, ""]
+    + lines_of(story.introduction)
     + news
     + [""]
     + @reread([])

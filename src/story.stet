@@ -2,9 +2,9 @@
 import ./court { Room }
 import ./grammar { Verb }
 
-pub const introduction = """
-  SPEAKING UNDER THE CROWN
+pub const title = "SPEAKING UNDER THE CROWN"
 
+pub const introduction = """
   "One day," says the king, pulling your floury cap over his ears. "Nobody here
   looks below the hat." He leaves you his crown and his old tutor, and goes off
   to ruin your dough.
