@@ -16,8 +16,8 @@ None.
    the Baker, whatever I say.
 9. Everyone in the room hears my request. If its endings could all be true, and it gives a hearer no
    clue, they end up believing every promotion and insult that the screen reports of them.
-10. A courtier whose rank I only insult doesn't rise for it, and one whom I only promote doesn't
-    fall.
+10. A courtier whose rank I only insult doesn't rise for it, and one whose rank I only promote
+    doesn't fall. Being made my friend says nothing about rank, and excuses nobody from making room.
 11. Whoever unmasks me is in the room.
 12. Short of unmasking me, a hearer ends up believing every promotion and insult that the screen
     reports of them, except just those that it says they think better of.

@@ -97,8 +97,9 @@ Proved of each hearer, whatever the day has led them to believe:
   - It never raises someone whose rank it insults.
 - In any other request, a promotion or an insult can be undone only by a later word that gives the
   same person another rank, by a clue that moves the Baker, or by the unmasking.
-- Someone whose rank was only insulted ends up no higher, and someone who was only promoted no
-  lower, short of the unmasking or a clue that moves the Baker.
+- Someone whose rank was only insulted ends up no higher, and someone whose rank was only promoted
+  no lower, short of the unmasking or a clue that moves the Baker. That takes a promotion in rank,
+  so a new favorite may still move down to make room.
 - Short of the unmasking, a slip changes the rank of nobody but those whom the request names, and a
   clue brings the Baker at least level with the hearer. Clues alone change nobody else's rank.
 - A correct request that names the Baker leaves him in his true place. If a correct request doesn't

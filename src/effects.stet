@@ -11,6 +11,7 @@ spec fn reranks(reading: Reading, person: Person, reactions: [Reaction]) -> Bool
 }
 
 // Whoever was only insulted stands no higher than before, and whoever was only promoted no lower.
+// Only words about rank count as either.
 spec fn moves_as_taken(person: Person, reactions: [Reaction], was: Int, now: Int) -> Bool {
   opaque
   match (reranks(:insult, person, reactions), reranks(:promotion, person, reactions)) {

@@ -629,6 +629,27 @@ test "to move down and make room is no insult, and starts no sulk" {
   )
 }
 
+test "a new favorite moves down to make room, like anyone else" {
+  var game = Game.new(1)
+  _ = game.respond("Dowager, vosh Queen kol paneth")
+  expect game.reply("Dowager, vol Abbot kosh panath").contains("the Dowager is your new favorite")
+  expect game.ends_with_belief(
+    "The Dowager and the Queen",
+    "King > Queen = Abbot > Dowager > Marshal > Falconer = Jester > Scribe > Baker",
+  )
+}
+
+test "a new favorite can drop from the King's level to make room" {
+  var game = Game.new(1)
+  for line in ["go garden", "Marshal, vesh nesh paneth"] { _ = game.respond(line) }
+
+  expect game.reply("Marshal, vol Abbot kosh paneri").contains("the Marshal is your new favorite")
+  expect game.ends_with_belief(
+    "The Queen, the Falconer, the Marshal and the Scribe",
+    "Dowager > King = Queen > Abbot = Marshal > Falconer = Jester > Scribe > Baker",
+  )
+}
+
 test "the Dowager can move back above the King to make room" {
   var game = Game.new(1)
   hearers = "The Dowager and the Abbot"

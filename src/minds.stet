@@ -570,8 +570,8 @@ pub fn Mind.hear(
     }
   }
 
-  // An insult doesn't raise its subject, and a promotion doesn't lower them. Only a word that's
-  // taken the opposite way can outweigh one, or a clue that moves the Baker.
+  // An insult to someone's rank doesn't raise them, and a promotion in rank doesn't lower them.
+  // Only a word that's taken the opposite way can outweigh one, or a clue that moves the Baker.
   claim if result is :noticed(reactions) and not @is_sure() {
     every person: Person {
       moves_as_taken(person, reactions, (old @view).rank(person), @view.rank(person))
