@@ -709,6 +709,17 @@ test "a request with a colon, a semicolon or curly quotes is read like any other
   expect reply.contains("[x] Have the Queen feed you.")
 }
 
+test "a pasted line with no-break or wide spaces is read like any other" {
+  var game = Game.new(1)
+  expect game.reply("Queen,\u{a0}vel\u{202f}nel\u{3000}paneri")
+    .contains("[x] Have the Queen feed you.")
+  expect game.reply("go\u{2003}garden").contains("[8:30, in the garden")
+  look = game.respond("")
+  expect game.respond("\u{a0}") == look
+  _ = game.respond("quit\u{a0}")
+  expect game.ending() == :quit
+}
+
 test "a correct request restores only those in it, even if that leaves them misplaced" {
   var game = Game.new(1)
   _ = game.respond("Dowager, vosh Queen kol panoth")

@@ -160,3 +160,25 @@ test "punctuation around the words of any line changes nothing" (marks: List<(Ga
   expect game.respond(marked) == plain.respond(line)
   expect game == plain
 }
+
+// All that have Unicode's White_Space property.
+const white_space = "\t\n\u{b}\u{c}\r \u{85}\u{a0}\u{1680}\u{2028}\u{2029}\u{202f}\u{205f}\u{3000}"
+  + "\u{2000}\u{2001}\u{2002}\u{2003}\u{2004}\u{2005}\u{2006}\u{2007}\u{2008}\u{2009}\u{200a}"
+
+test "every kind of white space works as a plain space does" {
+  line = each(
+    "Queen, vel nel paneri",
+    "Queen, vx nel paneri",
+    "go to  the garden",
+    " hint ",
+    "hint 1",
+    "quit ",
+    "quit it",
+    " ",
+  )
+  var game = Game.new(1)
+  _ = game.respond("hint")
+  var plain = copy game
+  expect game.respond(line.replace(" ", "{each(white_space.char_list())}")) == plain.respond(line)
+  expect game == plain
+}
