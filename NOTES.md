@@ -119,6 +119,7 @@ None.
   isn't a slip. The reply to such an ending lists the word's six, in alphabetical order.
 - Case doesn't matter, and nor do "the", "to", hyphens, commas, full stops, colons, semicolons, `!`,
   `?` or quotes, whether straight or curly. Any other mark is part of a word.
+- Every character that Unicode counts as white space works as a plain space does.
 - Only `quit` alone gives up the crown. With more words, even "the" or "to", it's refused and costs
   nothing. `listen` ignores extra words.
 - `hint` and the number of a hint that's been taken, in the digits 0 to 9, shows just that hint. With

@@ -2,6 +2,7 @@
 //
 // In the standard tongue, a sentence is "Abbot, vosh Jester kol panoth", or "Abbot, vosh nash
 // panath" if its object is the speaker. A dialect has the same stems, with other endings.
+import unicode
 import ./dialects { Dialect, Paradigm }
 import ./grammar { Request, Sentence, Slot, Verb }
 import ./people { Person }
@@ -60,7 +61,7 @@ pub fn split(line: Str) -> List<Text> {
     plain = plain.replace(mark, " ")
   }
 
-  plain.words().map(word => "{word}")
+  unicode.words(plain).map(word => "{word}")
 }
 
 fn read_name(word: Str) -> Person {
