@@ -216,7 +216,7 @@ fn Game.carry_out(edit self, command: Command) -> List<Text> {
     :errands => @list_errands()
     :vocabulary => lessons.vocabulary()
     :hint => @hint()
-    :reread_hint(number) => [@hint_line(number)]
+    :reread_hint(number) => [@hint_line(lessons.hints(@dialect), number)]
     :help => lines_of(story.help)
     :quit => {
       @has_quit = true
@@ -323,13 +323,13 @@ fn Game.list_errands(self) -> List<Text> {
 
 // Returns the next hint, after those that were given before.
 fn Game.hint(edit self) -> List<Text> {
-  if @hints_taken < lessons.hints(@dialect).size { @hints_taken += 1 }
-  List.filled_by(@hints_taken, at => @hint_line(at + 1))
+  hints = lessons.hints(@dialect)
+  if @hints_taken < hints.size { @hints_taken += 1 }
+  List.filled_by(@hints_taken, at => @hint_line(hints, at + 1))
 }
 
-fn Game.hint_line(self, number: Int) -> Text {
+fn Game.hint_line(self, hints: [Text], number: Int) -> Text {
   proved require 1 <= number <= @hints_taken
 
-  hints = lessons.hints(@dialect)
   "Hint {number} of {hints.size}: {hints[number - 1]}"
 }
