@@ -122,8 +122,8 @@ None.
 - Every character that Unicode counts as white space works as a plain space does.
 - Only `quit` alone gives up the crown. With more words, even "the" or "to", it's refused and costs
   nothing. `listen` ignores extra words.
-- `hint` and the number of a hint that's been taken, in the digits 0 to 9, shows just that hint. With
-  any other number or word, even "the" or "to", it's refused and costs nothing. Marks are ignored as
-  in any line, so `hint -1` is `hint 1`.
+- `hint` and the number of a hint that's been taken, in the digits 0 to 9, shows just that hint.
+  With any other number or word, even "the" or "to", it's refused and costs nothing. Marks are
+  ignored as in any line, so `hint -1` is `hint 1`.
 - The closing scene shows mistaken ranks, but not mistaken friendships.
 - When the input ends, the game stops with no closing scene. Nothing is saved.
