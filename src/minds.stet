@@ -1,9 +1,11 @@
 // What one courtier believes, and how the King's words change it.
-part effects
+//
+// This file has the code, from `Mind.hear` down. The rules that it's proved to keep are spelled out
+// in minds_rules.stet, and the steps of their proofs are in minds_proofs.stet.
+part minds_rules, minds_proofs
 
 import ./grammar { Request, Sentence, Slot, expected_ending, is_grammatical, agrees_with_itself }
 import ./people { Person }
-import ./readings { due_reading, is_due, notices_rightly, stands_out }
 import ./slips { Implication, declared_rank, falsehoods, is_implied_by, words_at_fault }
 import ./views { Standing, View, opposite }
 
@@ -27,417 +29,10 @@ pub fn Mind.forgive(edit self) { @sulks_until = 0 }
 
 pub fn Mind.is_sure(self) -> Bool { @doubts >= certainty }
 
-// The courtier has the same beliefs and doubts, and the same mood unless a sulk has been ended.
-pub spec fn is_no_more_upset(before: Mind, after: Mind) -> Bool {
-  after.view == before.view
-    and after.doubts == before.doubts
-    and (after.sulks_until == before.sulks_until or after.sulks_until == 0)
-}
-
-// The courtier has no new doubt or sulk. Anyone who has moved is in their true place, though that
-// may be wrong against someone who is still misplaced. Any friendship that has changed is now true.
-pub spec fn is_no_worse(before: Mind, after: Mind, truth: View) -> Bool {
-  after.doubts == before.doubts
-    and (after.sulks_until == before.sulks_until or after.sulks_until == 0)
-    and every a: Person {
-      (after.view.rank(a) == before.view.rank(a) or after.view.rank(a) == truth.rank(a))
-        and every b: Person {
-          after.view.are_close(a, b) == before.view.are_close(a, b)
-            or after.view.are_close(a, b) == truth.are_close(a, b)
-        }
-    }
-}
-
-// The Dowager outranks the King, and the Baker may if he's suspected. Nobody else does.
-pub spec fn has_no_usurper(view: View) -> Bool {
-  every person: Person {
-    person is :dowager | :baker or view.rank(person) <= view.rank(:king)
-  }
-}
-
-// Everyone but the Baker has a higher rank than this.
-pub spec fn is_above(view: View, floor: Int) -> Bool {
-  every person: Person { person == :baker or view.rank(person) > floor }
-}
-
-spec fn has_baker_last(view: View) -> Bool { is_above(view, view.rank(:baker)) }
-
-// The view agrees with the request, and has the Baker last if it's about him.
-pub spec fn is_convinced(view: View, sentence: Sentence) -> Bool {
-  is_grammatical(view, sentence) and (sentence.request.object != :baker or has_baker_last(view))
-}
-
-// No request can lower the foot of the court by more than this, in anyone's mind. That's a step for
-// each word, and two for making room.
-pub const max_fall = 5
-
-// Whether one of the King's pronouns looks up to anyone but the Dowager or the Baker.
-spec fn names_a_usurper(sentence: Sentence) -> Bool {
-  request = sentence.request
-  (sentence.you.standing == :above and request.listener is not :dowager | :baker)
-    or (sentence.object.standing == :above and request.object is not :king | :dowager | :baker)
-}
-
-// Until they're sure of the swap, a courtier leaves the King in his true place, and unusurped.
-pub spec fn is_loyal(mind: Mind, truth: View) -> Bool {
-  mind.is_sure() or (has_no_usurper(mind.view) and mind.view.rank(:king) == truth.rank(:king))
-}
-
 pub type Reading = insult | promotion | clue
 
 // How a courtier took the ending of one word.
 pub data Reaction { slot: Slot, reading: Reading, implication: Implication }
-
-pub spec fn is_about_rank_of(implication: Implication, person: Person) -> Bool {
-  implication.relation is :rank(_) and (implication.person == person or implication.other == person)
-}
-
-// A promotion or an insult is believed, unless a later word gave the same person another rank.
-pub spec fn is_settled(reaction: Reaction, reactions: [Reaction], view: View) -> Bool {
-  reaction.reading == :clue or reaction.implication.holds_in(view) or any later in reactions {
-    Int(later.slot) > Int(reaction.slot)
-      and later.reading != :clue
-      and later.implication.person == reaction.implication.person
-      and later.implication.relation is :rank(_)
-      and reaction.implication.relation is :rank(_)
-      and later.implication != reaction.implication
-  }
-}
-
-pub spec fn insults(person: Person, reactions: [Reaction]) -> Bool {
-  any reaction in reactions {
-    reaction.reading == :insult and reaction.implication.person == person
-  }
-}
-
-pub spec fn is_named(person: Person, sentence: Sentence) -> Bool {
-  person == sentence.request.listener or person == sentence.request.object
-}
-
-fn Mind.would_put_above_king(self, implication: Implication) -> Bool {
-  match implication.relation {
-    :rank(:above) => @view.rank(implication.other) >= @view.rank(:king)
-    :rank(:level) => @view.rank(implication.other) > @view.rank(:king)
-    :rank(:below) | :bond(_) => false
-  }
-}
-
-// Whether "level" is a rise for its subject. The courtier has taken in the request's earlier
-// endings by now, and `before` is their view when it began.
-fn Mind.is_rise(self, implication: Implication, before: View, sentence: Sentence) -> Bool {
-  Implication { person, other, .. } = implication
-  start = before.rank(person)
-
-  // If the pronoun has just moved them to the King's level, and the request has the listener there
-  // too, then that's where `make_room` will leave them.
-  joins_king = sentence.you.standing == :level
-    and sentence.object.standing == :level
-    and @view.rank(person) != start
-  end = @view.rank(if joins_king { :king } else { other })
-
-  // Someone who stays put gains if the other came down to them.
-  if end == start { before.rank(other) > start } else { end > start }
-}
-
-// A king can raise or lower anyone, and favor or snub them. But he would never put anyone above
-// himself, or forget who else is friends with whom.
-fn Mind.reading_of(self, implication: Implication, before: View, sentence: Sentence) -> Reading {
-  if @would_put_above_king(implication) { return :clue }
-  is_about_king = implication.other == :king
-  match implication.relation {
-    :rank(:above) => :promotion
-    :rank(:below) => :insult
-    :rank(:level) => if @is_rise(implication, before, sentence) { :promotion } else { :insult }
-    :bond(:close) => if is_about_king { :promotion } else { :clue }
-    :bond(:distant) => if is_about_king { :insult } else { :clue }
-  }
-}
-
-// A slip passes unnoticed if the courtier already believes it. If it's wrong about both rank and
-// closeness, rank is what they notice.
-fn Mind.notice(self, truth: View, sentence: Sentence, slot: Slot) -> Implication? {
-  spec said = sentence.ending(slot)
-  claim if said == expected_ending(truth, sentence.request, slot) { result is none }
-  claim if said == expected_ending(@view, sentence.request, slot) { result is none }
-  claim if @view == truth and said != expected_ending(truth, sentence.request, slot) {
-    result is not none
-  }
-
-  falsehoods(truth, sentence, slot).first_where(each => not each.holds_in(@view))
-}
-
-fn Mind.believe(edit self, implication: Implication) {
-  claim implication.holds_in(@view)
-
-  // An earlier ending may have made it so. To move its subject anyway could undo that ending.
-  if implication.holds_in(@view) { return }
-  Implication { person, relation, other } = implication
-  match relation {
-    :rank(standing) => @view.place(person, standing, other)
-    :bond(closeness) => @view.set_closeness(person, other, closeness)
-  }
-}
-
-// Whether the verb could move its object away from where the pronoun put them. A pronoun that looks
-// up isn't believed, and a verb that looks down can only take its object further below the King.
-spec fn can_collide(sentence: Sentence) -> Bool {
-  sentence.object.standing == :level
-    or (sentence.object.standing == :below and sentence.verb.standing != :below)
-}
-
-// Returns what the courtier makes of one word, if they notice it. Whether they do depends on
-// `before`, what they believed when the sentence began.
-fn Mind.take_in(edit self, before: Mind, truth: View, sentence: Sentence, slot: Slot) -> Reaction? {
-  require sentence.request.speaker == :king
-  claim (result is not none) == stands_out(truth, before.view, sentence, slot)
-  claim if result is some(reaction) {
-    reaction.slot == slot and is_due(truth, before.view, sentence, reaction)
-  }
-
-  claim if result is some(reaction) {
-    reaction.implication.person
-      == if slot == :you or sentence.request.object == :king {
-        sentence.request.listener
-      } else {
-        sentence.request.object
-      }
-  }
-
-  claim every floor: Int {
-    if sentence.request.listener != :baker and is_above(old @view, floor) {
-      is_above(@view, floor - 1)
-    }
-  }
-
-  implication = try before.notice(truth, sentence, slot)
-  reading = @reading_of(implication, before.view, sentence)
-  if reading != :clue { @believe(implication) }
-  Reaction { slot, reading, implication }
-}
-
-// Takes in the endings one by one, and returns what the courtier made of those that they noticed.
-fn Mind.react(edit self, truth: View, sentence: Sentence) -> List<Reaction> {
-  require sentence.request.speaker == :king
-  claim @doubts == old @doubts and @sulks_until == old @sulks_until
-  claim @view.rank(:king) == (old @view).rank(:king)
-  claim if has_no_usurper(old @view) { has_no_usurper(@view) }
-  claim if old @view == truth and not is_grammatical(truth, sentence) { not result.is_empty() }
-  claim notices_rightly(truth, old @view, sentence, result)
-  claim every reaction in result {
-    reaction.reading == due_reading(truth, old @view, sentence, reaction)
-  }
-
-  claim every person: Person {
-    is_named(person, sentence) or @view.rank(person) == (old @view).rank(person)
-  }
-
-  claim if every reaction in result { reaction.reading == :clue } { @view == old @view }
-  claim every reaction in result { is_settled(reaction, result, @view) }
-  claim if sentence.request.object != :king and not can_collide(sentence) {
-    every reaction in result {
-      reaction.reading == :clue or reaction.implication.holds_in(@view)
-    }
-  }
-
-  claim if has_no_usurper(old @view) and has_no_usurper(truth) and names_a_usurper(sentence) {
-    any reaction in result { reaction.reading == :clue }
-  }
-
-  // Everyone has moved as the words were taken, unless `make_room` has to put the object back.
-  spec named = sentence.request
-  claim every person: Person {
-    moves_as_taken(person, result, (old @view).rank(person), @view.rank(person))
-      or (person == named.object and is_all_level(sentence) and has_undone_word(result, @view))
-  }
-
-  claim has_right_subjects(sentence, result)
-  claim keeps_safe_ranks(old @view, @view, sentence)
-
-  // Each word lowers the foot of the court by a step at most. If the verb doesn't look down on its
-  // object, then even the Baker ends up no lower than that.
-  claim every floor: Int {
-    if named.listener != :baker and is_above(old @view, floor) {
-      is_above(@view, floor - 3)
-        and if has_baker_last(truth) and every reaction in result { reaction.reading != :clue } {
-          sentence.verb.standing == :below or @view.rank(named.object) > floor - 3
-        }
-    }
-  }
-
-  // These aren't a loop, so that the prover can follow each word in turn.
-  before = copy self
-  you = @take_in(before, truth, sentence, :you)
-  object = @take_in(before, truth, sentence, :object)
-  verb = @take_in(before, truth, sentence, :verb)
-
-  // The verb's reading rests on both earlier words, and is slow to prove along with theirs.
-  prove if verb is some(reaction) {
-    reaction.reading == due_reading(truth, before.view, sentence, reaction)
-  } by {
-    cases sentence.you.standing
-    cases sentence.verb.standing
-  }
-
-  reactions = [you, object, verb].filter_map(reaction => reaction)
-  spec listener_moves_rightly = moves_as_taken(
-    named.listener,
-    reactions,
-    before.view.rank(named.listener),
-    @view.rank(named.listener),
-  )
-  spec object_moves_rightly = moves_as_taken(
-    named.object,
-    reactions,
-    before.view.rank(named.object),
-    @view.rank(named.object),
-  )
-  prove every person: Person {
-    is_named(person, sentence)
-      or moves_as_taken(person, reactions, before.view.rank(person), @view.rank(person))
-  }
-
-  prove listener_moves_rightly by {
-    reranks_by_word(you, object, verb, named.listener)
-    cases named.object == :king
-    cases sentence.you.standing
-  }
-
-  prove object_moves_rightly or (is_all_level(sentence) and has_undone_word(reactions, @view)) by {
-    reranks_by_word(you, object, verb, named.object)
-    prove if not is_all_level(sentence) { object_moves_rightly } by {
-      cases sentence.object.standing
-      cases sentence.verb.standing
-    }
-
-    prove if is_all_level(sentence) and not object_moves_rightly {
-      (object is some(undone) and not undone.implication.holds_in(@view))
-        and [you, object, verb].all(word => word?.reading != :clue)
-    }
-  }
-
-  reactions
-}
-
-spec fn rank_agrees(view: View, sentence: Sentence, slot: Slot) -> Bool {
-  sentence.ending(slot).standing == expected_ending(view, sentence.request, slot).standing
-}
-
-spec fn ranks_agree(view: View, sentence: Sentence) -> Bool {
-  every slot: Slot { rank_agrees(view, sentence, slot) }
-}
-
-// How far the listener and the object have moved, between them.
-spec fn distance(before: View, after: View, sentence: Sentence) -> Int {
-  request = sentence.request
-  (after.rank(request.listener) - before.rank(request.listener)).abs()
-    + (after.rank(request.object) - before.rank(request.object)).abs()
-}
-
-// Whether taking in the slips has undone one of them, or cost the courtier a rank that the request
-// declares.
-fn needs_room(before: View, after: View, sentence: Sentence, reactions: [Reaction]) -> Bool {
-  reactions.any(reaction => not reaction.implication.holds_in(after)) or Slot.all.any(slot => {
-    rank = declared_rank(sentence, slot)
-    rank.holds_in(before) and not rank.holds_in(after)
-  })
-}
-
-// Moves the listener and the object as little as will make all three ranks hold. If the request
-// contradicts itself then nothing will, and nobody moves.
-fn Mind.make_room(edit self, sentence: Sentence) {
-  require sentence.request.speaker == :king
-  claim @doubts == old @doubts and @sulks_until == old @sulks_until
-  claim @view.rank(:king) == (old @view).rank(:king)
-  claim every person: Person {
-    is_named(person, sentence) or @view.rank(person) == (old @view).rank(person)
-  }
-
-  claim if has_no_usurper(old @view) and not names_a_usurper(sentence) { has_no_usurper(@view) }
-  claim every a: Person {
-    every b: Person { @view.are_close(a, b) == (old @view).are_close(a, b) }
-  }
-
-  claim @view == old @view or ranks_agree(@view, sentence)
-  claim if (agrees_with_itself(sentence) or is_all_level(sentence))
-      and sentence.request.object != :king {
-    ranks_agree(@view, sentence)
-  }
-
-  claim @view == old @view or moves_object_to_pronoun(old @view, @view, sentence)
-
-  // The listener can sink to the Baker's place only if the verb doesn't look down on him.
-  claim every floor: Int {
-    if sentence.request.listener != :baker
-        and is_above(old @view, floor)
-        and (sentence.verb.standing == :below
-          or (old @view).rank(sentence.request.object) > floor) {
-      is_above(@view, floor - 2)
-    }
-  }
-
-  // No other way to make them hold would move the two of them less.
-  claim every other: View {
-    if ranks_agree(other, sentence) and other.rank(:king) == @view.rank(:king) {
-      distance(old @view, @view, sentence) <= distance(old @view, other, sentence)
-    }
-  }
-
-  Request { listener, object, .. } = sentence.request
-  if object == :king { return }
-  var mind = copy self
-  mind.believe(declared_rank(sentence, :you))
-  mind.believe(declared_rank(sentence, :object))
-
-  // Whoever is to be farther from the King gives way, so that neither is pushed into his level.
-  standing = sentence.verb.standing
-  mind.believe(
-    if standing == sentence.object.standing {
-      Implication { person: object, relation: :rank(standing), other: listener }
-    } else {
-      Implication { person: listener, relation: :rank(opposite(standing)), other: object }
-    }
-  )
-
-  if Slot.all.all(slot => declared_rank(sentence, slot).holds_in(mind.view)) { self = mind }
-}
-
-// A courtier who suspects the swap hedges, and speaks of the Baker first as an equal and then as a
-// better. One who is sure of it speaks of each man as he really is.
-fn Mind.grow_suspicious(edit self, owner: Person, truth: View) {
-  @doubts += 1
-  if @is_sure() {
-    @view.copy_place(:baker, from: truth, of: :king)
-    @view.copy_place(:king, from: truth, of: :baker)
-    return
-  }
-
-  hedge: Standing = if @doubts == 1 { :level } else { :above }
-  if @view.tie(:baker, owner).standing != :above { @view.place(:baker, hedge, owner) }
-}
-
-// Puts the three people of a faultless request back in their true places.
-fn Mind.stand_corrected(edit self, truth: View, sentence: Sentence) {
-  claim if is_grammatical(truth, sentence) { is_grammatical(@view, sentence) }
-
-  request = sentence.request
-  @view.copy_tie(request.speaker, request.listener, from: truth)
-  @view.copy_tie(request.speaker, request.object, from: truth)
-  @view.copy_tie(request.listener, request.object, from: truth)
-}
-
-// Takes in a faultless request.
-fn Mind.accept(edit self, truth: View, sentence: Sentence) -> Impression {
-  if not words_at_fault(@view, sentence).is_empty() {
-    @stand_corrected(truth, sentence)
-    return :corrected
-  }
-
-  // The endings compare the Baker with only two people, so they can fit though he's misplaced.
-  if sentence.request.object != :baker { return :unremarkable }
-  was_last = Person.all.all(person => person == :baker or @view.rank(person) > @view.rank(:baker))
-  @view.set_rank(:baker, truth.rank(:baker))
-  if was_last { :unremarkable } else { :corrected }
-}
 
 // What a courtier made of a request.
 pub type Impression =
@@ -616,4 +211,307 @@ pub fn Mind.after_hearing(
   var mind = copy self
   impression = mind.hear(owner, truth, sentence, turn)
   (mind, impression)
+}
+
+// Takes in a faultless request.
+fn Mind.accept(edit self, truth: View, sentence: Sentence) -> Impression {
+  if not words_at_fault(@view, sentence).is_empty() {
+    @stand_corrected(truth, sentence)
+    return :corrected
+  }
+
+  // The endings compare the Baker with only two people, so they can fit though he's misplaced.
+  if sentence.request.object != :baker { return :unremarkable }
+  was_last = Person.all.all(person => person == :baker or @view.rank(person) > @view.rank(:baker))
+  @view.set_rank(:baker, truth.rank(:baker))
+  if was_last { :unremarkable } else { :corrected }
+}
+
+// Puts the three people of a faultless request back in their true places.
+fn Mind.stand_corrected(edit self, truth: View, sentence: Sentence) {
+  claim if is_grammatical(truth, sentence) { is_grammatical(@view, sentence) }
+
+  request = sentence.request
+  @view.copy_tie(request.speaker, request.listener, from: truth)
+  @view.copy_tie(request.speaker, request.object, from: truth)
+  @view.copy_tie(request.listener, request.object, from: truth)
+}
+
+// Takes in the endings one by one, and returns what the courtier made of those that they noticed.
+fn Mind.react(edit self, truth: View, sentence: Sentence) -> List<Reaction> {
+  require sentence.request.speaker == :king
+  claim @doubts == old @doubts and @sulks_until == old @sulks_until
+  claim @view.rank(:king) == (old @view).rank(:king)
+  claim if has_no_usurper(old @view) { has_no_usurper(@view) }
+  claim if old @view == truth and not is_grammatical(truth, sentence) { not result.is_empty() }
+  claim notices_rightly(truth, old @view, sentence, result)
+  claim every reaction in result {
+    reaction.reading == due_reading(truth, old @view, sentence, reaction)
+  }
+
+  claim every person: Person {
+    is_named(person, sentence) or @view.rank(person) == (old @view).rank(person)
+  }
+
+  claim if every reaction in result { reaction.reading == :clue } { @view == old @view }
+  claim every reaction in result { is_settled(reaction, result, @view) }
+  claim if sentence.request.object != :king and not can_collide(sentence) {
+    every reaction in result {
+      reaction.reading == :clue or reaction.implication.holds_in(@view)
+    }
+  }
+
+  claim if has_no_usurper(old @view) and has_no_usurper(truth) and names_a_usurper(sentence) {
+    any reaction in result { reaction.reading == :clue }
+  }
+
+  // Everyone has moved as the words were taken, unless `make_room` has to put the object back.
+  spec named = sentence.request
+  claim every person: Person {
+    moves_as_taken(person, result, (old @view).rank(person), @view.rank(person))
+      or (person == named.object and is_all_level(sentence) and has_undone_word(result, @view))
+  }
+
+  claim has_right_subjects(sentence, result)
+  claim keeps_safe_ranks(old @view, @view, sentence)
+
+  // Each word lowers the foot of the court by a step at most. If the verb doesn't look down on its
+  // object, then even the Baker ends up no lower than that.
+  claim every floor: Int {
+    if named.listener != :baker and is_above(old @view, floor) {
+      is_above(@view, floor - 3)
+        and if has_baker_last(truth) and every reaction in result { reaction.reading != :clue } {
+          sentence.verb.standing == :below or @view.rank(named.object) > floor - 3
+        }
+    }
+  }
+
+  // These aren't a loop, so that the prover can follow each word in turn.
+  before = copy self
+  you = @take_in(before, truth, sentence, :you)
+  object = @take_in(before, truth, sentence, :object)
+  verb = @take_in(before, truth, sentence, :verb)
+
+  // The verb's reading rests on both earlier words, and is slow to prove along with theirs.
+  prove if verb is some(reaction) {
+    reaction.reading == due_reading(truth, before.view, sentence, reaction)
+  } by {
+    cases sentence.you.standing
+    cases sentence.verb.standing
+  }
+
+  reactions = [you, object, verb].filter_map(reaction => reaction)
+  spec listener_moves_rightly = moves_as_taken(
+    named.listener,
+    reactions,
+    before.view.rank(named.listener),
+    @view.rank(named.listener),
+  )
+  spec object_moves_rightly = moves_as_taken(
+    named.object,
+    reactions,
+    before.view.rank(named.object),
+    @view.rank(named.object),
+  )
+  prove every person: Person {
+    is_named(person, sentence)
+      or moves_as_taken(person, reactions, before.view.rank(person), @view.rank(person))
+  }
+
+  prove listener_moves_rightly by {
+    reranks_by_word(you, object, verb, named.listener)
+    cases named.object == :king
+    cases sentence.you.standing
+  }
+
+  prove object_moves_rightly or (is_all_level(sentence) and has_undone_word(reactions, @view)) by {
+    reranks_by_word(you, object, verb, named.object)
+    prove if not is_all_level(sentence) { object_moves_rightly } by {
+      cases sentence.object.standing
+      cases sentence.verb.standing
+    }
+
+    prove if is_all_level(sentence) and not object_moves_rightly {
+      (object is some(undone) and not undone.implication.holds_in(@view))
+        and [you, object, verb].all(word => word?.reading != :clue)
+    }
+  }
+
+  reactions
+}
+
+// Returns what the courtier makes of one word, if they notice it. Whether they do depends on
+// `before`, what they believed when the sentence began.
+fn Mind.take_in(edit self, before: Mind, truth: View, sentence: Sentence, slot: Slot) -> Reaction? {
+  require sentence.request.speaker == :king
+  claim (result is not none) == stands_out(truth, before.view, sentence, slot)
+  claim if result is some(reaction) {
+    reaction.slot == slot and is_due(truth, before.view, sentence, reaction)
+  }
+
+  claim if result is some(reaction) {
+    reaction.implication.person
+      == if slot == :you or sentence.request.object == :king {
+        sentence.request.listener
+      } else {
+        sentence.request.object
+      }
+  }
+
+  claim every floor: Int {
+    if sentence.request.listener != :baker and is_above(old @view, floor) {
+      is_above(@view, floor - 1)
+    }
+  }
+
+  implication = try before.notice(truth, sentence, slot)
+  reading = @reading_of(implication, before.view, sentence)
+  if reading != :clue { @believe(implication) }
+  Reaction { slot, reading, implication }
+}
+
+// A slip passes unnoticed if the courtier already believes it. If it's wrong about both rank and
+// closeness, rank is what they notice.
+fn Mind.notice(self, truth: View, sentence: Sentence, slot: Slot) -> Implication? {
+  spec said = sentence.ending(slot)
+  claim if said == expected_ending(truth, sentence.request, slot) { result is none }
+  claim if said == expected_ending(@view, sentence.request, slot) { result is none }
+  claim if @view == truth and said != expected_ending(truth, sentence.request, slot) {
+    result is not none
+  }
+
+  falsehoods(truth, sentence, slot).first_where(each => not each.holds_in(@view))
+}
+
+// A king can raise or lower anyone, and favor or snub them. But he would never put anyone above
+// himself, or forget who else is friends with whom.
+fn Mind.reading_of(self, implication: Implication, before: View, sentence: Sentence) -> Reading {
+  if @would_put_above_king(implication) { return :clue }
+  is_about_king = implication.other == :king
+  match implication.relation {
+    :rank(:above) => :promotion
+    :rank(:below) => :insult
+    :rank(:level) => if @is_rise(implication, before, sentence) { :promotion } else { :insult }
+    :bond(:close) => if is_about_king { :promotion } else { :clue }
+    :bond(:distant) => if is_about_king { :insult } else { :clue }
+  }
+}
+
+fn Mind.would_put_above_king(self, implication: Implication) -> Bool {
+  match implication.relation {
+    :rank(:above) => @view.rank(implication.other) >= @view.rank(:king)
+    :rank(:level) => @view.rank(implication.other) > @view.rank(:king)
+    :rank(:below) | :bond(_) => false
+  }
+}
+
+// Whether "level" is a rise for its subject. The courtier has taken in the request's earlier
+// endings by now, and `before` is their view when it began.
+fn Mind.is_rise(self, implication: Implication, before: View, sentence: Sentence) -> Bool {
+  Implication { person, other, .. } = implication
+  start = before.rank(person)
+
+  // If the pronoun has just moved them to the King's level, and the request has the listener there
+  // too, then that's where `make_room` will leave them.
+  joins_king = sentence.you.standing == :level
+    and sentence.object.standing == :level
+    and @view.rank(person) != start
+  end = @view.rank(if joins_king { :king } else { other })
+
+  // Someone who stays put gains if the other came down to them.
+  if end == start { before.rank(other) > start } else { end > start }
+}
+
+fn Mind.believe(edit self, implication: Implication) {
+  claim implication.holds_in(@view)
+
+  // An earlier ending may have made it so. To move its subject anyway could undo that ending.
+  if implication.holds_in(@view) { return }
+  Implication { person, relation, other } = implication
+  match relation {
+    :rank(standing) => @view.place(person, standing, other)
+    :bond(closeness) => @view.set_closeness(person, other, closeness)
+  }
+}
+
+// A courtier who suspects the swap hedges, and speaks of the Baker first as an equal and then as a
+// better. One who is sure of it speaks of each man as he really is.
+fn Mind.grow_suspicious(edit self, owner: Person, truth: View) {
+  @doubts += 1
+  if @is_sure() {
+    @view.copy_place(:baker, from: truth, of: :king)
+    @view.copy_place(:king, from: truth, of: :baker)
+    return
+  }
+
+  hedge: Standing = if @doubts == 1 { :level } else { :above }
+  if @view.tie(:baker, owner).standing != :above { @view.place(:baker, hedge, owner) }
+}
+
+// Whether taking in the slips has undone one of them, or cost the courtier a rank that the request
+// declares.
+fn needs_room(before: View, after: View, sentence: Sentence, reactions: [Reaction]) -> Bool {
+  reactions.any(reaction => not reaction.implication.holds_in(after)) or Slot.all.any(slot => {
+    rank = declared_rank(sentence, slot)
+    rank.holds_in(before) and not rank.holds_in(after)
+  })
+}
+
+// Moves the listener and the object as little as will make all three ranks hold. If the request
+// contradicts itself then nothing will, and nobody moves.
+fn Mind.make_room(edit self, sentence: Sentence) {
+  require sentence.request.speaker == :king
+  claim @doubts == old @doubts and @sulks_until == old @sulks_until
+  claim @view.rank(:king) == (old @view).rank(:king)
+  claim every person: Person {
+    is_named(person, sentence) or @view.rank(person) == (old @view).rank(person)
+  }
+
+  claim if has_no_usurper(old @view) and not names_a_usurper(sentence) { has_no_usurper(@view) }
+  claim every a: Person {
+    every b: Person { @view.are_close(a, b) == (old @view).are_close(a, b) }
+  }
+
+  claim @view == old @view or ranks_agree(@view, sentence)
+  claim if (agrees_with_itself(sentence) or is_all_level(sentence))
+      and sentence.request.object != :king {
+    ranks_agree(@view, sentence)
+  }
+
+  claim @view == old @view or moves_object_to_pronoun(old @view, @view, sentence)
+
+  // The listener can sink to the Baker's place only if the verb doesn't look down on him.
+  claim every floor: Int {
+    if sentence.request.listener != :baker
+        and is_above(old @view, floor)
+        and (sentence.verb.standing == :below
+          or (old @view).rank(sentence.request.object) > floor) {
+      is_above(@view, floor - 2)
+    }
+  }
+
+  // No other way to make them hold would move the two of them less.
+  claim every other: View {
+    if ranks_agree(other, sentence) and other.rank(:king) == @view.rank(:king) {
+      distance(old @view, @view, sentence) <= distance(old @view, other, sentence)
+    }
+  }
+
+  Request { listener, object, .. } = sentence.request
+  if object == :king { return }
+  var mind = copy self
+  mind.believe(declared_rank(sentence, :you))
+  mind.believe(declared_rank(sentence, :object))
+
+  // Whoever is to be farther from the King gives way, so that neither is pushed into his level.
+  standing = sentence.verb.standing
+  mind.believe(
+    if standing == sentence.object.standing {
+      Implication { person: object, relation: :rank(standing), other: listener }
+    } else {
+      Implication { person: listener, relation: :rank(opposite(standing)), other: object }
+    }
+  )
+
+  if Slot.all.all(slot => declared_rank(sentence, slot).holds_in(mind.view)) { self = mind }
 }
