@@ -44,7 +44,7 @@ pub fn Impression.reactions(self) -> List<Reaction> {
   if self is :noticed(reactions) { reactions } else { [] }
 }
 
-// `owner` is the courtier whose mind this is.
+// Takes in one of the King's requests. `owner` is the courtier whose mind this is.
 pub fn Mind.hear(
   edit self,
   owner: Person,
@@ -55,124 +55,51 @@ pub fn Mind.hear(
   require owner != :king and owner != :baker
   require sentence.request.speaker == :king
 
-  // Correct speech is never punished.
-  claim if is_grammatical(truth, sentence) {
-    result is not :noticed(_)
-      and @doubts == old @doubts
-      and @sulks_until == old @sulks_until
-      and is_no_worse(old self, self, truth)
-  }
-
-  // If it's about the Baker, it leaves him in his true place, wherever the courtier had him.
+  spec is_correct = is_grammatical(truth, sentence)
   spec is_about_baker = sentence.request.object == :baker
-  claim if is_grammatical(truth, sentence) and is_about_baker {
-    @view.rank(:baker) == truth.rank(:baker)
-  }
-
-  // It leaves them agreeing with it, so long as the Baker's true place is still the bottom. The
-  // claims on `Game.respond` show that it is, all day.
-  spec is_baker_crowded = is_about_baker
-    and is_grammatical(truth, sentence)
+  spec is_baker_crowded = is_correct
+    and is_about_baker
     and not (has_baker_last(truth) and is_above(old @view, truth.rank(:baker)))
-  claim if is_grammatical(truth, sentence) and not is_baker_crowded {
-    is_convinced(@view, sentence)
-  }
 
-  // They stand corrected just if it contradicts them, or names a Baker whom they didn't have last.
-  claim (result == :corrected)
-    == (is_grammatical(truth, sentence)
-      and (not is_grammatical(old @view, sentence)
-        or (is_about_baker and not has_baker_last(old @view))))
-
-  // If it doesn't contradict them, nothing else changes.
-  claim if is_grammatical(truth, sentence) and is_grammatical(old @view, sentence) {
-    every a: Person {
-      (@view.rank(a) == (old @view).rank(a) or (a == :baker and is_about_baker))
-        and every b: Person { @view.are_close(a, b) == (old @view).are_close(a, b) }
-    }
-  }
-
-  // No slip gets past a courtier who knows the truth.
-  claim if old @view == truth and not is_grammatical(truth, sentence) { result is :noticed(_) }
-
-  // A slip that passes unnoticed changes nothing.
-  claim if not is_grammatical(truth, sentence) and result.reactions().is_empty() {
-    result == :unremarkable and self == old self
-  }
-
-  // One request can't give the game away.
-  claim @doubts <= old @doubts + 1
-
-  // Nothing that's said can talk a courtier into a usurper.
-  claim if has_no_usurper(truth) and is_loyal(old self, truth) { is_loyal(self, truth) }
-
-  // Short of the unmasking, nobody sinks far below whoever was lowest, not counting the Baker.
-  claim every floor: Int {
-    if sentence.request.listener != :baker
-        and has_baker_last(truth)
-        and is_above(truth, floor)
-        and is_above(old @view, floor) {
-      @is_sure() or is_above(@view, floor - max_fall)
-    }
+  // A correct request is never punished, and sets the hearer right.
+  claim if is_correct { takes_no_offense(old self, self, truth, result) }
+  claim if is_correct and is_about_baker { @view.rank(:baker) == truth.rank(:baker) }
+  claim if is_correct and not is_baker_crowded { is_convinced(@view, sentence) }
+  claim (result == :corrected) == (is_correct and needs_correcting(old @view, sentence))
+  claim if is_correct and is_grammatical(old @view, sentence) {
+    moves_only_named_baker(old @view, @view, sentence)
   }
 
   // Whatever they've heard before, they notice just the slips that they should, and take each as
   // the rules say. It's a clue that brings doubt, and an insult to themselves that brings a sulk.
-  claim notices_rightly(truth, old @view, sentence, result.reactions())
-  claim has_right_subjects(sentence, result.reactions())
-  claim every reaction in result.reactions() {
-    reaction.reading == due_reading(truth, old @view, sentence, reaction)
-  }
-
-  claim @doubts
-    == old @doubts + if result.reactions().any(each => each.reading == :clue) { 1 } else { 0 }
+  claim reacts_rightly(truth, old @view, sentence, result.reactions())
+  claim @doubts == old @doubts + if has_clue(result.reactions()) { 1 } else { 0 }
   claim @sulks_until
     == if insults(owner, result.reactions()) { turn + sulk_turns } else { old @sulks_until }
 
-  // A slip can't move a bystander. A clue isn't believed, and moves only the Baker.
+  // A slip changes only what it should, and nothing if it passes unnoticed.
+  claim if not is_correct and result.reactions().is_empty() {
+    result == :unremarkable and self == old self
+  }
+
   claim if result is :noticed(reactions) and not @is_sure() {
-    every person: Person {
-      @view.rank(person) == (old @view).rank(person)
-        or (is_named(person, sentence) and reactions.any(each => each.reading != :clue))
-        or (person == :baker and @doubts > old @doubts)
-    }
+    @view.rank(:king) == (old @view).rank(:king)
+      and moves_no_bystander(old self, self, sentence, reactions)
+      and believes_unless_undone(old self, self, reactions)
+      and moves_everyone_as_taken(old self, self, reactions)
   }
 
-  claim if result is :noticed(_) and not @is_sure() { @view.rank(:king) == (old @view).rank(:king) }
-  claim if @doubts > old @doubts and not @is_sure() {
-    @view.rank(:baker) >= @view.rank(owner) + if @doubts == 1 { 0 } else { 1 }
+  claim if @doubts > old @doubts and not @is_sure() { hedges_on_baker(self, owner) }
+
+  // If a request could be true, and gives no clue, then nothing in it is undone.
+  claim if agrees_with_itself(sentence) and @doubts == old @doubts {
+    believes_all(@view, result.reactions())
+      and (is_baker_crowded or keeps_declared_ranks(old @view, @view, sentence))
   }
 
-  // The courtier ends up believing every promotion and insult in a request that could be true.
-  claim if result is :noticed(reactions)
-      and @doubts == old @doubts
-      and agrees_with_itself(sentence) {
-    every reaction in reactions { reaction.implication.holds_in(@view) }
-  }
-
-  // In any other request, only a later word can undo one, or a clue that moves the Baker.
-  claim if result is :noticed(reactions) and not @is_sure() {
-    every reaction in reactions {
-      is_settled(reaction, reactions, @view)
-        or (@doubts > old @doubts and is_about_rank_of(reaction.implication, :baker))
-    }
-  }
-
-  // A request that could be true, and gives no clue, never costs them a rank that it declares.
-  claim if @doubts == old @doubts and agrees_with_itself(sentence) and not is_baker_crowded {
-    every slot: Slot {
-      if rank_agrees(old @view, sentence, slot) { rank_agrees(@view, sentence, slot) }
-    }
-  }
-
-  // An insult to someone's rank doesn't raise them, and a promotion in rank doesn't lower them.
-  // Only a word that's taken the opposite way can outweigh one, or a clue that moves the Baker.
-  claim if result is :noticed(reactions) and not @is_sure() {
-    every person: Person {
-      moves_as_taken(person, reactions, (old @view).rank(person), @view.rank(person))
-        or (person == :baker and @doubts > old @doubts)
-    }
-  }
+  // No request can talk a courtier into a usurper, or sink anyone far.
+  claim if has_no_usurper(truth) and is_loyal(old self, truth) { is_loyal(self, truth) }
+  claim sinks_nobody_far(old self, self, truth, sentence)
 
   if words_at_fault(truth, sentence).is_empty() { return @accept(truth, sentence) }
 

@@ -1,16 +1,6 @@
 // Steps in the proofs of the rules in minds_rules.stet. Nothing here is a rule of the game.
 part of minds
 
-// The reactions are the ones that the rules ask for.
-spec fn are_due(truth: View, before: View, sentence: Sentence, reactions: [Reaction]) -> Bool {
-  sentence.request.speaker == :king
-    and notices_rightly(truth, before, sentence, reactions)
-    and has_right_subjects(sentence, reactions)
-    and every reaction in reactions {
-      reaction.reading == due_reading(truth, before, sentence, reaction)
-    }
-}
-
 spec fn ranks_agree(view: View, sentence: Sentence) -> Bool {
   every slot: Slot { rank_agrees(view, sentence, slot) }
 }
@@ -103,7 +93,7 @@ proof fn making_room_moves_as_taken(
   undone: View,
   after: View,
 ) {
-  require are_due(truth, before, sentence, reactions)
+  require reacts_rightly(truth, before, sentence, reactions)
   require every reaction in reactions { reaction.reading != :clue }
   require every reaction in reactions { is_settled(reaction, reactions, undone) }
   require keeps_safe_ranks(before, undone, sentence)
@@ -129,7 +119,7 @@ proof fn believed_insults_raise_nobody(
   reactions: [Reaction],
   after: View,
 ) {
-  require are_due(truth, before, sentence, reactions)
+  require reacts_rightly(truth, before, sentence, reactions)
   require agrees_with_itself(sentence)
     and has_no_usurper(truth)
     and truth.rank(:baker) <= truth.rank(:king)

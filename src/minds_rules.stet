@@ -4,6 +4,12 @@ part of minds
 
 // ---- A correct request
 
+spec fn takes_no_offense(before: Mind, after: Mind, truth: View, impression: Impression) -> Bool {
+  impression is not :noticed(_)
+    and after.sulks_until == before.sulks_until
+    and is_no_worse(before, after, truth)
+}
+
 // The courtier has no new doubt or sulk. Anyone who has moved is in their true place, though that
 // may be wrong against someone who is still misplaced. Any friendship that has changed is now true.
 pub spec fn is_no_worse(before: Mind, after: Mind, truth: View) -> Bool {
@@ -30,6 +36,20 @@ pub spec fn is_convinced(view: View, sentence: Sentence) -> Bool {
   is_grammatical(view, sentence) and (sentence.request.object != :baker or has_baker_last(view))
 }
 
+// The request contradicts the view, or names a Baker whom it doesn't have last.
+spec fn needs_correcting(view: View, sentence: Sentence) -> Bool {
+  not is_grammatical(view, sentence)
+    or (sentence.request.object == :baker and not has_baker_last(view))
+}
+
+// No rank or friendship has changed, but for the Baker's rank if the request is about him.
+spec fn moves_only_named_baker(before: View, after: View, sentence: Sentence) -> Bool {
+  every a: Person {
+    (after.rank(a) == before.rank(a) or (a == :baker and sentence.request.object == :baker))
+      and every b: Person { after.are_close(a, b) == before.are_close(a, b) }
+  }
+}
+
 spec fn has_baker_last(view: View) -> Bool { is_above(view, view.rank(:baker)) }
 
 // Everyone but the Baker has a higher rank than this.
@@ -43,8 +63,23 @@ pub const max_fall = 5
 
 // ---- Which slips are noticed
 
+// The reactions are the ones that the rules ask for.
+spec fn reacts_rightly(
+  truth: View,
+  before: View,
+  sentence: Sentence,
+  reactions: [Reaction],
+) -> Bool {
+  sentence.request.speaker == :king
+    and notices_rightly(truth, before, sentence, reactions)
+    and has_right_subjects(sentence, reactions)
+    and every reaction in reactions {
+      reaction.reading == due_reading(truth, before, sentence, reaction)
+    }
+}
+
 // There's one reaction to each word that stands out, in the order that they were spoken.
-pub spec fn notices_rightly(
+spec fn notices_rightly(
   truth: View,
   before: View,
   sentence: Sentence,
@@ -58,7 +93,7 @@ pub spec fn notices_rightly(
     and every reaction in reactions { is_due(truth, before, sentence, reaction) }
 }
 
-pub spec fn stands_out(truth: View, before: View, sentence: Sentence, slot: Slot) -> Bool {
+spec fn stands_out(truth: View, before: View, sentence: Sentence, slot: Slot) -> Bool {
   rank_stands_out(truth, before, sentence, slot) or bond_stands_out(truth, before, sentence, slot)
 }
 
@@ -76,7 +111,7 @@ spec fn bond_stands_out(truth: View, before: View, sentence: Sentence, slot: Slo
 }
 
 // A hearer takes up a word's rank if that stands out, and otherwise its closeness.
-pub spec fn is_due(truth: View, before: View, sentence: Sentence, reaction: Reaction) -> Bool {
+spec fn is_due(truth: View, before: View, sentence: Sentence, reaction: Reaction) -> Bool {
   is_implied_by(reaction.implication, sentence, reaction.slot)
     and (reaction.implication.relation is :rank(_))
       == rank_stands_out(truth, before, sentence, reaction.slot)
@@ -100,12 +135,7 @@ spec fn has_right_subjects(sentence: Sentence, reactions: [Reaction]) -> Bool {
 // A slip about rank is a clue if it would lift its subject over the King. Otherwise it's a
 // promotion or an insult, by whether it has them higher or lower against the other person than the
 // hearer did. But if "level" moves them, what counts is which way.
-pub spec fn due_reading(
-  truth: View,
-  before: View,
-  sentence: Sentence,
-  reaction: Reaction,
-) -> Reading {
+spec fn due_reading(truth: View, before: View, sentence: Sentence, reaction: Reaction) -> Reading {
   person = reaction.implication.person
   other = reaction.implication.other
   match reaction.implication.relation {
@@ -163,20 +193,44 @@ spec fn shared_rank(truth: View, before: View, sentence: Sentence) -> Int {
   }
 }
 
-pub spec fn insults(person: Person, reactions: [Reaction]) -> Bool {
+spec fn insults(person: Person, reactions: [Reaction]) -> Bool {
   any reaction in reactions {
     reaction.reading == :insult and reaction.implication.person == person
   }
 }
 
+spec fn has_clue(reactions: [Reaction]) -> Bool { reactions.any(each => each.reading == :clue) }
+
 // ---- What a slip changes
 
-pub spec fn is_named(person: Person, sentence: Sentence) -> Bool {
+// A slip moves only those whom the request names. A clue isn't believed, and moves only the Baker.
+spec fn moves_no_bystander(
+  before: Mind,
+  after: Mind,
+  sentence: Sentence,
+  reactions: [Reaction],
+) -> Bool {
+  every person: Person {
+    after.view.rank(person) == before.view.rank(person)
+      or (is_named(person, sentence) and reactions.any(each => each.reading != :clue))
+      or (person == :baker and after.doubts > before.doubts)
+  }
+}
+
+spec fn is_named(person: Person, sentence: Sentence) -> Bool {
   person == sentence.request.listener or person == sentence.request.object
 }
 
+// Only a later word can undo a promotion or an insult, or a clue that moves the Baker.
+spec fn believes_unless_undone(before: Mind, after: Mind, reactions: [Reaction]) -> Bool {
+  every reaction in reactions {
+    is_settled(reaction, reactions, after.view)
+      or (after.doubts > before.doubts and is_about_rank_of(reaction.implication, :baker))
+  }
+}
+
 // A promotion or an insult is believed, unless a later word gave the same person another rank.
-pub spec fn is_settled(reaction: Reaction, reactions: [Reaction], view: View) -> Bool {
+spec fn is_settled(reaction: Reaction, reactions: [Reaction], view: View) -> Bool {
   reaction.reading == :clue or reaction.implication.holds_in(view) or any later in reactions {
     Int(later.slot) > Int(reaction.slot)
       and later.reading != :clue
@@ -187,12 +241,17 @@ pub spec fn is_settled(reaction: Reaction, reactions: [Reaction], view: View) ->
   }
 }
 
-pub spec fn is_about_rank_of(implication: Implication, person: Person) -> Bool {
+spec fn is_about_rank_of(implication: Implication, person: Person) -> Bool {
   implication.relation is :rank(_) and (implication.person == person or implication.other == person)
 }
 
-spec fn rank_agrees(view: View, sentence: Sentence, slot: Slot) -> Bool {
-  sentence.ending(slot).standing == expected_ending(view, sentence.request, slot).standing
+// An insult to someone's rank doesn't raise them, and a promotion in rank doesn't lower them. Only
+// a word that's taken the opposite way can outweigh one, or a clue that moves the Baker.
+spec fn moves_everyone_as_taken(before: Mind, after: Mind, reactions: [Reaction]) -> Bool {
+  every person: Person {
+    moves_as_taken(person, reactions, before.view.rank(person), after.view.rank(person))
+      or (person == :baker and after.doubts > before.doubts)
+  }
 }
 
 // Whoever was only insulted stands no higher than before, and whoever was only promoted no lower.
@@ -213,6 +272,28 @@ spec fn reranks(reading: Reading, person: Person, reactions: [Reaction]) -> Bool
       and reaction.implication.person == person
       and reaction.implication.relation is :rank(_)
   }
+}
+
+// The first clue brings the Baker at least level with the hearer, and the second above them.
+spec fn hedges_on_baker(mind: Mind, owner: Person) -> Bool {
+  mind.view.rank(:baker) >= mind.view.rank(owner) + if mind.doubts == 1 { 0 } else { 1 }
+}
+
+// ---- A request that could be true, and gives no clue
+
+spec fn believes_all(view: View, reactions: [Reaction]) -> Bool {
+  every reaction in reactions { reaction.implication.holds_in(view) }
+}
+
+// The request hasn't cost the hearer a rank that it declares.
+spec fn keeps_declared_ranks(before: View, after: View, sentence: Sentence) -> Bool {
+  every slot: Slot {
+    if rank_agrees(before, sentence, slot) { rank_agrees(after, sentence, slot) }
+  }
+}
+
+spec fn rank_agrees(view: View, sentence: Sentence, slot: Slot) -> Bool {
+  sentence.ending(slot).standing == expected_ending(view, sentence.request, slot).standing
 }
 
 // A request that could be true, and gives no clue, is never an insult to someone whom it raises.
@@ -251,5 +332,17 @@ pub spec fn is_loyal(mind: Mind, truth: View) -> Bool {
 pub spec fn has_no_usurper(view: View) -> Bool {
   every person: Person {
     person is :dowager | :baker or view.rank(person) <= view.rank(:king)
+  }
+}
+
+// Short of the unmasking, nobody sinks far below whoever was lowest, not counting the Baker.
+spec fn sinks_nobody_far(before: Mind, after: Mind, truth: View, sentence: Sentence) -> Bool {
+  every floor: Int {
+    if sentence.request.listener != :baker
+        and has_baker_last(truth)
+        and is_above(truth, floor)
+        and is_above(before.view, floor) {
+      after.is_sure() or is_above(after.view, floor - max_fall)
+    }
   }
 }
