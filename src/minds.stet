@@ -115,11 +115,7 @@ pub fn Mind.hear(
   } else if needs_room(before, @view, sentence, reactions) {
     spec undone = @view
     @make_room(sentence)
-    prove if @view != undone {
-      every person: Person {
-        moves_as_taken(person, reactions, before.rank(person), @view.rank(person))
-      }
-    } by {
+    proof if @view != undone {
       making_room_moves_as_taken(truth, before, sentence, reactions, undone, @view)
     }
   }
@@ -167,104 +163,24 @@ fn Mind.stand_corrected(edit self, truth: View, sentence: Sentence) {
 // Takes in the endings one by one, and returns what the courtier made of those that they noticed.
 fn Mind.react(edit self, truth: View, sentence: Sentence) -> List<Reaction> {
   require sentence.request.speaker == :king
-  claim @doubts == old @doubts and @sulks_until == old @sulks_until
-  claim @view.rank(:king) == (old @view).rank(:king)
-  claim if has_no_usurper(old @view) { has_no_usurper(@view) }
-  claim if old @view == truth and not is_grammatical(truth, sentence) { not result.is_empty() }
-  claim notices_rightly(truth, old @view, sentence, result)
-  claim every reaction in result {
-    reaction.reading == due_reading(truth, old @view, sentence, reaction)
-  }
-
-  claim every person: Person {
-    is_named(person, sentence) or @view.rank(person) == (old @view).rank(person)
-  }
-
+  claim reacts_rightly(truth, old @view, sentence, result)
+  claim moves_only_those_named(old self, self, sentence)
+  claim takes_usurpers_as_clues(truth, old @view, @view, sentence, result)
   claim if every reaction in result { reaction.reading == :clue } { @view == old @view }
   claim every reaction in result { is_settled(reaction, result, @view) }
-  claim if sentence.request.object != :king and not can_collide(sentence) {
-    every reaction in result {
-      reaction.reading == :clue or reaction.implication.holds_in(@view)
-    }
-  }
-
-  claim if has_no_usurper(old @view) and has_no_usurper(truth) and names_a_usurper(sentence) {
-    any reaction in result { reaction.reading == :clue }
-  }
-
-  // Everyone has moved as the words were taken, unless `make_room` has to put the object back.
-  spec named = sentence.request
-  claim every person: Person {
-    moves_as_taken(person, result, (old @view).rank(person), @view.rank(person))
-      or (person == named.object and is_all_level(sentence) and has_undone_word(result, @view))
-  }
-
-  claim has_right_subjects(sentence, result)
+  claim believes_unless_words_collide(@view, sentence, result)
   claim keeps_safe_ranks(old @view, @view, sentence)
-
-  // Each word lowers the foot of the court by a step at most. If the verb doesn't look down on its
-  // object, then even the Baker ends up no lower than that.
-  claim every floor: Int {
-    if named.listener != :baker and is_above(old @view, floor) {
-      is_above(@view, floor - 3)
-        and if has_baker_last(truth) and every reaction in result { reaction.reading != :clue } {
-          sentence.verb.standing == :below or @view.rank(named.object) > floor - 3
-        }
-    }
-  }
+  claim moves_as_taken_so_far(old @view, @view, sentence, result)
+  claim words_sink_nobody_far(truth, old @view, @view, sentence, result)
 
   // These aren't a loop, so that the prover can follow each word in turn.
   before = copy self
   you = @take_in(before, truth, sentence, :you)
   object = @take_in(before, truth, sentence, :object)
   verb = @take_in(before, truth, sentence, :verb)
+  proof follow_the_words(before, self, truth, sentence, you, object, verb)
 
-  // The verb's reading rests on both earlier words, and is slow to prove along with theirs.
-  prove if verb is some(reaction) {
-    reaction.reading == due_reading(truth, before.view, sentence, reaction)
-  } by {
-    cases sentence.you.standing
-    cases sentence.verb.standing
-  }
-
-  reactions = [you, object, verb].filter_map(reaction => reaction)
-  spec listener_moves_rightly = moves_as_taken(
-    named.listener,
-    reactions,
-    before.view.rank(named.listener),
-    @view.rank(named.listener),
-  )
-  spec object_moves_rightly = moves_as_taken(
-    named.object,
-    reactions,
-    before.view.rank(named.object),
-    @view.rank(named.object),
-  )
-  prove every person: Person {
-    is_named(person, sentence)
-      or moves_as_taken(person, reactions, before.view.rank(person), @view.rank(person))
-  }
-
-  prove listener_moves_rightly by {
-    reranks_by_word(you, object, verb, named.listener)
-    cases named.object == :king
-    cases sentence.you.standing
-  }
-
-  prove object_moves_rightly or (is_all_level(sentence) and has_undone_word(reactions, @view)) by {
-    reranks_by_word(you, object, verb, named.object)
-    prove if not is_all_level(sentence) { object_moves_rightly } by {
-      cases sentence.object.standing
-      cases sentence.verb.standing
-    }
-
-    prove if is_all_level(sentence) and not object_moves_rightly {
-      (object is some(undone) and not undone.implication.holds_in(@view))
-        and [you, object, verb].all(word => word?.reading != :clue)
-    }
-  }
-
-  reactions
+  [you, object, verb].filter_map(reaction => reaction)
 }
 
 // Returns what the courtier makes of one word, if they notice it. Whether they do depends on
@@ -273,23 +189,12 @@ fn Mind.take_in(edit self, before: Mind, truth: View, sentence: Sentence, slot: 
   require sentence.request.speaker == :king
   claim (result is not none) == stands_out(truth, before.view, sentence, slot)
   claim if result is some(reaction) {
-    reaction.slot == slot and is_due(truth, before.view, sentence, reaction)
+    reaction.slot == slot
+      and is_due(truth, before.view, sentence, reaction)
+      and has_right_subject(sentence, reaction)
   }
 
-  claim if result is some(reaction) {
-    reaction.implication.person
-      == if slot == :you or sentence.request.object == :king {
-        sentence.request.listener
-      } else {
-        sentence.request.object
-      }
-  }
-
-  claim every floor: Int {
-    if sentence.request.listener != :baker and is_above(old @view, floor) {
-      is_above(@view, floor - 1)
-    }
-  }
+  claim word_sinks_nobody_far(old @view, @view, sentence)
 
   implication = try before.notice(truth, sentence, slot)
   reading = @reading_of(implication, before.view, sentence)
@@ -300,12 +205,7 @@ fn Mind.take_in(edit self, before: Mind, truth: View, sentence: Sentence, slot: 
 // A slip passes unnoticed if the courtier already believes it. If it's wrong about both rank and
 // closeness, rank is what they notice.
 fn Mind.notice(self, truth: View, sentence: Sentence, slot: Slot) -> Implication? {
-  spec said = sentence.ending(slot)
-  claim if said == expected_ending(truth, sentence.request, slot) { result is none }
-  claim if said == expected_ending(@view, sentence.request, slot) { result is none }
-  claim if @view == truth and said != expected_ending(truth, sentence.request, slot) {
-    result is not none
-  }
+  claim (result is not none) == stands_out(truth, @view, sentence, slot)
 
   falsehoods(truth, sentence, slot).first_where(each => not each.holds_in(@view))
 }
@@ -388,41 +288,16 @@ fn needs_room(before: View, after: View, sentence: Sentence, reactions: [Reactio
 // contradicts itself then nothing will, and nobody moves.
 fn Mind.make_room(edit self, sentence: Sentence) {
   require sentence.request.speaker == :king
-  claim @doubts == old @doubts and @sulks_until == old @sulks_until
-  claim @view.rank(:king) == (old @view).rank(:king)
-  claim every person: Person {
-    is_named(person, sentence) or @view.rank(person) == (old @view).rank(person)
-  }
-
+  claim moves_only_those_named(old self, self, sentence) and has_same_friends(old @view, @view)
   claim if has_no_usurper(old @view) and not names_a_usurper(sentence) { has_no_usurper(@view) }
-  claim every a: Person {
-    every b: Person { @view.are_close(a, b) == (old @view).are_close(a, b) }
-  }
-
   claim @view == old @view or ranks_agree(@view, sentence)
-  claim if (agrees_with_itself(sentence) or is_all_level(sentence))
-      and sentence.request.object != :king {
-    ranks_agree(@view, sentence)
-  }
-
+  claim if can_make_room(sentence) { ranks_agree(@view, sentence) }
   claim @view == old @view or moves_object_to_pronoun(old @view, @view, sentence)
-
-  // The listener can sink to the Baker's place only if the verb doesn't look down on him.
-  claim every floor: Int {
-    if sentence.request.listener != :baker
-        and is_above(old @view, floor)
-        and (sentence.verb.standing == :below
-          or (old @view).rank(sentence.request.object) > floor) {
-      is_above(@view, floor - 2)
-    }
+  claim is_smallest_shift(old @view, @view, sentence) by {
+    cases sentence.you.standing, sentence.verb.standing
   }
 
-  // No other way to make them hold would move the two of them less.
-  claim every other: View {
-    if ranks_agree(other, sentence) and other.rank(:king) == @view.rank(:king) {
-      distance(old @view, @view, sentence) <= distance(old @view, other, sentence)
-    }
-  }
+  claim making_room_sinks_nobody_far(old @view, @view, sentence)
 
   Request { listener, object, .. } = sentence.request
   if object == :king { return }

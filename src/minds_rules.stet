@@ -72,7 +72,7 @@ spec fn reacts_rightly(
 ) -> Bool {
   sentence.request.speaker == :king
     and notices_rightly(truth, before, sentence, reactions)
-    and has_right_subjects(sentence, reactions)
+    and (every reaction in reactions { has_right_subject(sentence, reaction) })
     and every reaction in reactions {
       reaction.reading == due_reading(truth, before, sentence, reaction)
     }
@@ -118,16 +118,14 @@ spec fn is_due(truth: View, before: View, sentence: Sentence, reaction: Reaction
 }
 
 // A word for "you" or "me" is about the listener, and any other is about the object.
-spec fn has_right_subjects(sentence: Sentence, reactions: [Reaction]) -> Bool {
+spec fn has_right_subject(sentence: Sentence, reaction: Reaction) -> Bool {
   request = sentence.request
-  every reaction in reactions {
-    reaction.implication.person
-      == if reaction.slot == :you or request.object == :king {
-        request.listener
-      } else {
-        request.object
-      }
-  }
+  reaction.implication.person
+    == if reaction.slot == :you or request.object == :king {
+      request.listener
+    } else {
+      request.object
+    }
 }
 
 // ---- How a slip is taken
@@ -294,6 +292,26 @@ spec fn keeps_declared_ranks(before: View, after: View, sentence: Sentence) -> B
 
 spec fn rank_agrees(view: View, sentence: Sentence, slot: Slot) -> Bool {
   sentence.ending(slot).standing == expected_ending(view, sentence.request, slot).standing
+}
+
+spec fn ranks_agree(view: View, sentence: Sentence) -> Bool {
+  every slot: Slot { rank_agrees(view, sentence, slot) }
+}
+
+// No other way to make all three ranks hold would move the listener and the object less.
+spec fn is_smallest_shift(before: View, after: View, sentence: Sentence) -> Bool {
+  every other: View {
+    if ranks_agree(other, sentence) and other.rank(:king) == after.rank(:king) {
+      distance(before, after, sentence) <= distance(before, other, sentence)
+    }
+  }
+}
+
+// How far the listener and the object have moved, between them.
+spec fn distance(before: View, after: View, sentence: Sentence) -> Int {
+  request = sentence.request
+  (after.rank(request.listener) - before.rank(request.listener)).abs()
+    + (after.rank(request.object) - before.rank(request.object)).abs()
 }
 
 // A request that could be true, and gives no clue, is never an insult to someone whom it raises.
