@@ -1,9 +1,9 @@
 // The palace: the true order of the court, where everyone is, and what each of them believes.
 import random { Rng }
+import ./baker_gap { keeps_gap, starts_with_gap, has_gap_above_baker, is_gap_open }
 import ./grammar { Request, Sentence, inflect, is_grammatical }
 import ./minds {
-  Impression, Mind, Reaction, has_no_usurper, is_above, is_convinced, is_loyal, is_no_more_upset,
-  is_no_worse, max_fall,
+  Impression, Mind, Reaction, has_no_usurper, is_convinced, is_loyal, is_no_more_upset, is_no_worse,
 }
 import ./people { Person, head_count, officers }
 import ./views { View }
@@ -14,8 +14,8 @@ pub type Room = hall | garden | library | bakehouse
 pub const open_rooms: List<Room> = [:hall, :garden, :library]
 
 // Ranks start this far apart, so that someone can be placed just above or below someone else many
-// times without reaching the next rank.
-const rung = 1000
+// times without reaching the next rank. baker_gap.stet shows that this is far enough for a day.
+pub const rung = 1000
 
 // Two of the five officers are level.
 const officer_rungs: List<Int> = [1, 2, 2, 3, 4]
@@ -45,7 +45,7 @@ pub fn Court.new(truth: View, rooms: [Room; head_count]) -> Court {
 // The royal family and the Baker stand the same every day, which gives the player a foothold.
 fn deal_truth(edit rng: Rng) -> View {
   claim has_no_usurper(result)
-  claim result.rank(:baker) == 0 and is_above(result, floor_after(0))
+  claim starts_with_gap(result)
 
   var truth = View.new()
   truth.set_rank(:dowager, 6 * rung)
@@ -133,21 +133,6 @@ pub spec fn upsets_nobody(before: Court, after: Court) -> Bool {
   every person: Person { is_no_more_upset(before.mind(person), after.mind(person)) }
 }
 
-// After this many turns, slips can't have sunk anyone as low as this.
-spec fn floor_after(turns: Int) -> Int { rung - 1 - turns * max_fall }
-
-// The Baker's true place is a whole rung below everyone else, and slips have closed little of that
-// gap in any mind. He's never a listener, so no verb can put someone next to him.
-pub spec fn has_room_for_baker(court: Court, turns: Int) -> Bool {
-  opaque
-  turns >= 0
-    and court.truth.rank(:baker) == 0
-    and is_above(court.truth, floor_after(0))
-    and every person: Person {
-      court.mind(person).is_sure() or is_above(court.mind(person).view, floor_after(turns))
-    }
-}
-
 pub spec fn convinces_the_room(sentence: Sentence, before: Court, after: Court) -> Bool {
   opaque
   every person: Person {
@@ -194,12 +179,12 @@ pub fn Court.proclaim(edit self, sentence: Sentence, turn: Int) -> List<Hearing>
   }
 
   // While nobody can have sunk to the Baker's true place, a correct request convinces them all.
-  spec had_room = has_room_for_baker(old self, turn) and sentence.request.listener != :baker
-  spec should_convince = had_room
-    and floor_after(turn) >= 0
+  spec had_gap = has_gap_above_baker(old self, turn) and sentence.request.listener != :baker
+  spec should_convince = had_gap
+    and is_gap_open(turn)
     and is_grammatical(old @truth, sentence)
     and every person: Person { not (old self).mind(person).is_sure() }
-  claim if had_room { has_room_for_baker(self, turn + 1) }
+  claim if had_gap { has_gap_above_baker(self, turn + 1) }
   claim if should_convince { convinces_the_room(sentence, old self, self) }
 
   claim @truth == old @truth and @rooms == old @rooms
@@ -217,10 +202,8 @@ pub fn Court.proclaim(edit self, sentence: Sentence, turn: Int) -> List<Hearing>
         == (old self).mind(hearing.hearer).after_hearing(hearing.hearer, @truth, sentence, turn)
     }
 
-    invariant if had_room {
-      every person: Person {
-        @mind(person).is_sure() or is_above(@mind(person).view, floor_after(turn) - max_fall)
-      }
+    invariant if had_gap {
+      every person: Person { keeps_gap(@mind(person), turn + 1) }
     }
 
     invariant if should_convince {

@@ -2,11 +2,11 @@
 part promises, requests
 
 import random { Rng }
+import ./baker_gap { has_gap_above_baker }
 import ./chatter
 import ./commands { Command, Confusion, read_command }
 import ./court {
-  Court, Room, convinces_the_room, has_room_for_baker, is_present, open_rooms, spares_the_absent,
-  upsets_nobody,
+  Court, Room, convinces_the_room, is_present, open_rooms, spares_the_absent, upsets_nobody,
 }
 import ./day
 import ./dialects { Dialect, standard }
@@ -41,7 +41,7 @@ pub type Game {
 pub fn Game.new(seed: u32, dialect: Dialect = standard) -> Game {
   claim every note in result.breakfast + result.notes { is_faithful(note, result.court) }
   claim result.breakfast.map(note => note.sentence.request) == chatter.breakfast(seed, dialect)
-  claim has_room_for_baker(result.court, result.turn)
+  claim has_gap_above_baker(result.court, result.turn)
 
   var rng = random.new(seed)
   court = Court.deal(edit rng)
@@ -112,11 +112,11 @@ pub fn Game.respond(edit self, line: Str) -> List<Text> {
       }
   }
 
-  // Every day starts with room for the Baker, and every turn keeps it. So until the day is over,
+  // Every day starts with a gap above the Baker, and every turn keeps it. So until the day is over,
   // all who hear a correct request agree with it, and have him last if it's about him.
-  spec had_room = has_room_for_baker(old @court, old @turn)
-  claim if had_room { has_room_for_baker(@court, @turn) }
-  claim if had_room
+  spec had_gap = has_gap_above_baker(old @court, old @turn)
+  claim if had_gap { has_gap_above_baker(@court, @turn) }
+  claim if had_gap
       and not (old self).is_over()
       and read_command(line, @dialect) returns :say(sentence)
       and is_present(old @court, sentence.request.listener)

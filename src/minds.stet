@@ -4,6 +4,10 @@
 // in minds_rules.stet, and the steps of their proofs are in minds_proofs.stet.
 part minds_rules, minds_proofs
 
+import ./baker_gap {
+  can_put_baker_last, has_baker_last, making_room_sinks_nobody_far, request_sinks_nobody_far,
+  word_sinks_nobody_far, words_sink_nobody_far,
+}
 import ./grammar { Request, Sentence, Slot, expected_ending, is_grammatical, agrees_with_itself }
 import ./people { Person }
 import ./slips { Implication, declared_rank, falsehoods, is_implied_by, words_at_fault }
@@ -57,14 +61,14 @@ pub fn Mind.hear(
 
   spec is_correct = is_grammatical(truth, sentence)
   spec is_about_baker = sentence.request.object == :baker
-  spec is_baker_crowded = is_correct
-    and is_about_baker
-    and not (has_baker_last(truth) and is_above(old @view, truth.rank(:baker)))
+
+  // No day gets into this state, as baker_gap.stet shows.
+  spec is_baker_stuck = is_correct and is_about_baker and not can_put_baker_last(truth, old @view)
 
   // A correct request is never punished, and sets the hearer right.
   claim if is_correct { takes_no_offense(old self, self, truth, result) }
   claim if is_correct and is_about_baker { @view.rank(:baker) == truth.rank(:baker) }
-  claim if is_correct and not is_baker_crowded { is_convinced(@view, sentence) }
+  claim if is_correct and not is_baker_stuck { is_convinced(@view, sentence) }
   claim (result == :corrected) == (is_correct and needs_correcting(old @view, sentence))
   claim if is_correct and is_grammatical(old @view, sentence) {
     moves_only_named_baker(old @view, @view, sentence)
@@ -94,12 +98,12 @@ pub fn Mind.hear(
   // If a request could be true, and gives no clue, then nothing in it is undone.
   claim if agrees_with_itself(sentence) and @doubts == old @doubts {
     believes_all(@view, result.reactions())
-      and (is_baker_crowded or keeps_declared_ranks(old @view, @view, sentence))
+      and (is_baker_stuck or keeps_declared_ranks(old @view, @view, sentence))
   }
 
   // No request can talk a courtier into a usurper, or sink anyone far.
   claim if has_no_usurper(truth) and is_loyal(old self, truth) { is_loyal(self, truth) }
-  claim sinks_nobody_far(old self, self, truth, sentence)
+  claim @is_sure() or request_sinks_nobody_far(truth, old @view, @view, sentence)
 
   if words_at_fault(truth, sentence).is_empty() { return @accept(truth, sentence) }
 
@@ -171,7 +175,7 @@ fn Mind.react(edit self, truth: View, sentence: Sentence) -> List<Reaction> {
   claim believes_unless_words_collide(@view, sentence, result)
   claim keeps_safe_ranks(old @view, @view, sentence)
   claim moves_as_taken_so_far(old @view, @view, sentence, result)
-  claim words_sink_nobody_far(truth, old @view, @view, sentence, result)
+  claim words_sink_nobody_far(truth, old @view, @view, sentence, has_clue(result))
 
   // These aren't a loop, so that the prover can follow each word in turn.
   before = copy self

@@ -97,33 +97,6 @@ spec fn has_undone_word(reactions: [Reaction], view: View) -> Bool {
     and any reaction in reactions { not reaction.implication.holds_in(view) }
 }
 
-spec fn word_sinks_nobody_far(before: View, after: View, sentence: Sentence) -> Bool {
-  every floor: Int {
-    if sentence.request.listener != :baker and is_above(before, floor) {
-      is_above(after, floor - 1)
-    }
-  }
-}
-
-// Each word lowers the foot of the court by a step at most. If the verb doesn't look down on its
-// object, then even the Baker ends up no lower than that.
-spec fn words_sink_nobody_far(
-  truth: View,
-  before: View,
-  after: View,
-  sentence: Sentence,
-  reactions: [Reaction],
-) -> Bool {
-  every floor: Int {
-    if sentence.request.listener != :baker and is_above(before, floor) {
-      is_above(after, floor - 3)
-        and if has_baker_last(truth) and not has_clue(reactions) {
-          sentence.verb.standing == :below or after.rank(sentence.request.object) > floor - 3
-        }
-    }
-  }
-}
-
 // `Mind.take_in` in a form that proofs can call.
 fn Mind.after_word(
   self,
@@ -238,17 +211,6 @@ spec fn moves_object_to_pronoun(before: View, after: View, sentence: Sentence) -
     and (rank_agrees(before, sentence, :object)
       or verb_points_outward(sentence)
       or (after.rank(sentence.request.object) - after.rank(:king)).abs() <= 1)
-}
-
-// The listener can sink to the Baker's place only if the verb doesn't look down on him.
-spec fn making_room_sinks_nobody_far(before: View, after: View, sentence: Sentence) -> Bool {
-  every floor: Int {
-    if sentence.request.listener != :baker
-        and is_above(before, floor)
-        and (sentence.verb.standing == :below or before.rank(sentence.request.object) > floor) {
-      is_above(after, floor - 2)
-    }
-  }
 }
 
 // Whoever a pronoun moved ends up on the side of the King where it put them. An object whom only

@@ -50,17 +50,6 @@ spec fn moves_only_named_baker(before: View, after: View, sentence: Sentence) ->
   }
 }
 
-spec fn has_baker_last(view: View) -> Bool { is_above(view, view.rank(:baker)) }
-
-// Everyone but the Baker has a higher rank than this.
-pub spec fn is_above(view: View, floor: Int) -> Bool {
-  every person: Person { person == :baker or view.rank(person) > floor }
-}
-
-// No request can lower the foot of the court by more than this, in anyone's mind. That's a step for
-// each word, and two for making room.
-pub const max_fall = 5
-
 // ---- Which slips are noticed
 
 // The reactions are the ones that the rules ask for.
@@ -350,17 +339,5 @@ pub spec fn is_loyal(mind: Mind, truth: View) -> Bool {
 pub spec fn has_no_usurper(view: View) -> Bool {
   every person: Person {
     person is :dowager | :baker or view.rank(person) <= view.rank(:king)
-  }
-}
-
-// Short of the unmasking, nobody sinks far below whoever was lowest, not counting the Baker.
-spec fn sinks_nobody_far(before: Mind, after: Mind, truth: View, sentence: Sentence) -> Bool {
-  every floor: Int {
-    if sentence.request.listener != :baker
-        and has_baker_last(truth)
-        and is_above(truth, floor)
-        and is_above(before.view, floor) {
-      after.is_sure() or is_above(after.view, floor - max_fall)
-    }
   }
 }

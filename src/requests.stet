@@ -34,8 +34,8 @@ fn Game.say(edit self, sentence: Sentence) -> List<Text> {
     }
   }
 
-  claim if has_room_for_baker(old @court, old @turn) { has_room_for_baker(@court, @turn) }
-  claim if has_room_for_baker(old @court, old @turn)
+  claim if has_gap_above_baker(old @court, old @turn) { has_gap_above_baker(@court, @turn) }
+  claim if has_gap_above_baker(old @court, old @turn)
       and not (old self).is_over()
       and is_present(old @court, sentence.request.listener)
       and is_grammatical(old @court.truth, sentence) {
