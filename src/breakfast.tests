@@ -1,9 +1,7 @@
 // Reads breakfast off the screen, on many days.
 import ./dialects { draw }
-import ./game { Game }
+import ./game { Game, breakfast_in }
 import ./phrasebook
-
-fn breakfast_of(game: Game) -> List<Text> { game.opening().filter(row => row.ends_with(")")) }
 
 // Who speaks to whom, and about whom.
 type Way = (Text, Text, Text)
@@ -20,7 +18,7 @@ fn read_line(row: Str) -> Line {
 }
 
 fn lines_on(seed: u32, number: u32 = 7) -> List<Line> {
-  breakfast_of(Game.new(seed, draw(number))).map(row => read_line(row))
+  breakfast_in(Game.new(seed, draw(number)).opening()).map(row => read_line(row))
 }
 
 const twelve_ways: List<Way> = [
@@ -47,7 +45,8 @@ fn expect_fair_breakfast(lines: [Line]) {
 }
 
 test "the seed alone decides the requests and their order" (seed: u32, number: u32) {
-  expect breakfast_of(Game.new(seed, draw(number))) == breakfast_of(Game.new(seed, draw(number)))
+  expect breakfast_in(Game.new(seed, draw(number)).opening())
+    == breakfast_in(Game.new(seed, draw(number)).opening())
   expect_fair_breakfast(lines_on(seed, number))
   for other in [u32(0), 7, 4294967295] { expect lines_on(seed, other) == lines_on(seed, number) }
 }
@@ -69,7 +68,7 @@ test "every request turns up, and every way comes first on some day and is missi
 
 test "a request is spelled the same on any day, and none is marked as not to be copied" {
   openings = List.filled_by(1000, seed => Game.new(u32(seed), draw(7)).opening())
-  rows = Set.of(openings.flat_map(opening => opening.filter(row => row.ends_with(")"))))
+  rows = Set.of(openings.flat_map(opening => breakfast_in(opening)))
   expect rows.size == 60
   expect rows.has(`  Dowager:  "King, vul Queen kul panish."          (feed the Queen)`)
   expect rows.has(`  Dowager:  "Queen, vul nol dulond."               (pay me)`)
@@ -79,7 +78,7 @@ test "a request is spelled the same on any day, and none is marked as not to be 
 
 test "breakfast goes into the notes in the order spoken, ahead of the later talk" {
   var game = Game.new(u32(each(1..=20)), draw(7))
-  rows = breakfast_of(game)
+  rows = breakfast_in(game.opening())
   status: List<Text> = ["", "[8:00, in the hall with the Dowager and the Queen]"]
   expect game.respond("notes") == rows + status
   expect game.respond("notes queen dowager")
@@ -107,7 +106,7 @@ test "day 1 in dialect 7 goes on as it always has" {
 
 test "the standard tongue has the same five lines every day" (seed: u32) {
   for day in [1, 2, seed] {
-    expect breakfast_of(Game.new(day)) == [
+    expect breakfast_in(Game.new(day).opening()) == [
       `  Queen:    "King, vel Dowager kash panath."       (feed the Dowager)`,
       `  Dowager:  "Queen, vosh King kosh soferi."        (advise the King)`,
       `  Queen:    "Dowager, vash Baker kosh duloth."     (pay the Baker)`,

@@ -1,7 +1,7 @@
 // A player who knows what a dialect can be, and works out its table from the opening alone. It
 // shares no code with the game's spelling.
 import ./dialects
-import ./game { Game }
+import ./game { Game, breakfast_in }
 import ./phrasebook { Phrasebook, look_up }
 import ./samples { sample_dialect }
 
@@ -108,7 +108,7 @@ test "any day's breakfast gives the closing table" (seed: u32, number: u32) {
 
 test "the standard breakfast can leave a dialect open, where a dialect's own doesn't" {
   book = look_up(sample_dialect)
-  talk = Game.new(1, sample_dialect).opening().filter(row => row.ends_with(")"))
+  talk = breakfast_in(Game.new(1, sample_dialect).opening())
   expect talk.size == 7
   expect decipher(talk) == book
 

@@ -1,6 +1,6 @@
 import random
 import ./dialects { standard }
-import ./samples { feed, sample_view, sentence_of }
+import ./samples { feed, full_hall, sentence_of }
 import ./words
 
 test "what the tutor says of the royal family and the Baker is true every day" (seed: u32) {
@@ -25,10 +25,7 @@ test "the day starts with the family in the hall, and nobody mistaken" (seed: u3
 }
 
 test "two courtiers speak differently if only one heard the slip" {
-  var rooms = [Room.hall; head_count]
-  rooms[Int(Person.baker)] = :bakehouse
-  rooms[Int(Person.scribe)] = :garden
-  var court = Court.new(sample_view(), rooms)
+  var court = full_hall()
   hearings = court.proclaim(sentence_of("Queen, vel Abbot kesh panoth"), turn: 0)
   expect not hearings.any(hearing => hearing.hearer == :scribe)
   expect words.spell(standard, court.voice(feed(:abbot, :scribe, :abbot)))

@@ -1,9 +1,7 @@
 // Plays days in dialects, and checks the screen against the closing table.
-import ./game { Game }
+import ./game { Game, reply_to }
 import ./phrasebook { look_up, read_table }
 import ./samples { sample_dialect }
-
-fn reply(edit game: Game, line: Str) -> Text { game.respond(line).join("\n") }
 
 test "the table follows the true friendships, and says who is compared with whom" {
   var game = Game.new(1, sample_dialect)
@@ -52,12 +50,12 @@ test "a translated request does its errand, and a translated clue unmasks the pl
   dialect = draw(u32(each(1..=100)))
   book = look_up(dialect)
   var game = Game.new(1, dialect), careless = Game.new(1, dialect), last = ""
-  expect reply(edit game, book.translate("Queen, vel nel paneri"))
+  expect reply_to(edit game, book.translate("Queen, vel nel paneri"))
     .contains("[x] Have the Queen feed you.")
-  expect reply(edit game, "quit").ends_with("1 of 8 errands by 8:15, with 0 slips and 0 hints.")
+  expect reply_to(edit game, "quit").ends_with("1 of 8 errands by 8:15, with 0 slips and 0 hints.")
 
   for _ in 0..3 {
-    last = reply(edit careless, book.translate("Queen, val nol panori"))
+    last = reply_to(edit careless, book.translate("Queen, val nol panori"))
   }
 
   expect careless.ending() == :unmasked(:dowager)
@@ -74,18 +72,18 @@ test "a regular ending on the irregular verb isn't heard, and costs nothing" {
   var game = Game.new(1, dialect)
   for ending in book.rows[3] {
     line = book.translate("Queen, vel nel ") + book.irregular_stem + ending
-    expect reply(edit game, line).ends_with(list_of(book.rows[4]))
+    expect reply_to(edit game, line).ends_with(list_of(book.rows[4]))
   }
 
-  expect reply(edit game, "Queen, vex nex panex").ends_with(list_of(book.rows[0]))
+  expect reply_to(edit game, "Queen, vex nex panex").ends_with(list_of(book.rows[0]))
   expect game == Game.new(1, dialect)
-  expect reply(edit game, "tutor").contains("Not a slip so far,\" says the tutor.\n\n[8:00,")
+  expect reply_to(edit game, "tutor").contains("Not a slip so far,\" says the tutor.\n\n[8:00,")
 }
 
 test "the tutor names a slip at once, but gives the king's sentence only after six hints" {
   book = look_up(draw(7))
   var game = Game.new(1, draw(7))
-  slip = reply(edit game, book.translate("Queen, vol nel paneri"))
+  slip = reply_to(edit game, book.translate("Queen, vol nel paneri"))
   fault = book.translate("  The -ol of 'vol' implied that the Queen ranks below you.")
   expect slip.contains(
     book.translate("The Dowager and the Queen take 'vol' as an insult to the rank of the Queen.")
@@ -104,16 +102,16 @@ test "the tutor names a slip at once, but gives the king's sentence only after s
   expect game.respond("tutor") == [said, fault, right, "", status]
   _ = game.respond("hint")
   expect game.respond("tutor") == [said, fault, right, "", status]
-  expect reply(edit game, "quit").ends_with("with 1 slip and 6 hints.")
+  expect reply_to(edit game, "quit").ends_with("with 1 slip and 6 hints.")
 }
 
 test "the standard tongue has five hints, and the tutor waits for none of them" {
   var game = Game.new(1)
   _ = game.respond("Queen, vol nel paneri")
-  expect reply(edit game, "tutor").contains("The king would say \"Queen, vel nel paneri.\"\n\n[")
+  expect reply_to(edit game, "tutor").contains("The king would say \"Queen, vel nel paneri.\"\n\n[")
   for _ in 0..6 { _ = game.respond("hint") }
 
-  expect reply(edit game, "quit").ends_with("with 1 slip and 5 hints.")
+  expect reply_to(edit game, "quit").ends_with("with 1 slip and 5 hints.")
 }
 
 test "a dialect's breakfast changes nothing that's overheard later" (seed: u32, number: u32) {

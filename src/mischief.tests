@@ -1,19 +1,11 @@
 // Every slip that can be made.
 import random
 import ./chatter
-import ./court { Court, Room }
+import ./court { Court }
 import ./grammar { Request, Sentence, Slot, inflect }
-import ./people { Person, head_count }
-import ./samples { sample_view }
+import ./people { Person }
+import ./samples { full_hall }
 import ./views { Tie }
-
-// The Scribe is in the garden, and all the other courtiers are with the King.
-fn full_hall() -> Court {
-  var rooms = [Room.hall; head_count]
-  rooms[Int(Person.baker)] = :bakehouse
-  rooms[Int(Person.scribe)] = :garden
-  Court.new(sample_view(), rooms)
-}
 
 test "any one wrong ending is taken one way by each hearer, who then speaks differently" {
   before = full_hall()

@@ -1,7 +1,8 @@
 // Values that several modules' tests share.
+import ./court { Court, Room }
 import ./dialects { Dialect, standard }
 import ./grammar { Request, Sentence }
-import ./people { Person }
+import ./people { Person, head_count }
 import ./views { View }
 import ./words
 
@@ -24,6 +25,14 @@ pub fn sample_view() -> View {
   view.set_closeness(:king, :jester, :close)
   view.set_closeness(:abbot, :marshal, :close)
   view
+}
+
+// The Scribe is in the garden, and all the other courtiers are with the King.
+pub fn full_hall() -> Court {
+  var rooms = [Room.hall; head_count]
+  rooms[Int(Person.baker)] = :bakehouse
+  rooms[Int(Person.scribe)] = :garden
+  Court.new(sample_view(), rooms)
 }
 
 pub fn feed(speaker: Person, listener: Person, object: Person) -> Request {
