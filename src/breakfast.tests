@@ -1,7 +1,8 @@
 // Reads breakfast off the screen, on many days.
 import ./dialects { draw }
-import ./game { Game, breakfast_in }
-import ./phrasebook
+import ./game { Game, breakfast_in, with_breakfast }
+import ./grammar { Request }
+import ./phrasebook { look_up }
 
 // Who speaks to whom, and about whom.
 type Way = (Text, Text, Text)
@@ -113,5 +114,25 @@ test "the standard tongue has the same five lines every day" (seed: u32) {
       `  Queen:    "King, vel nel lireri."                (serenade me)`,
       `  Dowager:  "King, vosh nash mirath."              (praise me)`,
     ]
+  }
+}
+
+test "the later talk doesn't depend on who was compared at breakfast" (seed: u32) {
+  // An errand needs the Baker's place against the King, which the standard breakfast doesn't show.
+  request = Request { speaker: :queen, listener: :king, verb: :praise, object: :baker }
+  var plain = Game.new(seed)
+  var game = with_breakfast(plain, [request])
+  for line in ["listen", "go garden", "listen", "go library", "listen"] {
+    expect game.respond(line) == plain.respond(line)
+  }
+}
+
+test "a dialect's breakfast changes nothing that's overheard later" (seed: u32, number: u32) {
+  book = look_up(draw(number))
+  var game = Game.new(seed, draw(number)), plain = Game.new(seed)
+  for room in ["hall", "garden", "library"] {
+    for line in ["go {room}", "listen", "listen", "listen"] {
+      expect book.is_translation(game.respond(line), of: plain.respond(line))
+    }
   }
 }

@@ -1,7 +1,11 @@
 // Plays days in dialects, and checks the screen against the closing table.
-import ./game { Game, reply_to }
+import ./game { Game, Move, is_same_but_for_speech, make, reply_to, with_dialect }
 import ./phrasebook { look_up, read_table }
 import ./samples { sample_dialect }
+
+fn list_of(row: [Text]) -> Text {
+  "That word ends in one of {row.sorted().map(ending => "-{ending}").join(", ")}."
+}
 
 test "the table follows the true friendships, and says who is compared with whom" {
   var game = Game.new(1, sample_dialect)
@@ -62,10 +66,6 @@ test "a translated request does its errand, and a translated clue unmasks the pl
   expect last.contains(book.translate(`"King, vosh Baker kosh tavath."`))
 }
 
-fn list_of(row: [Text]) -> Text {
-  "That word ends in one of {row.sorted().map(ending => "-{ending}").join(", ")}."
-}
-
 test "a regular ending on the irregular verb isn't heard, and costs nothing" {
   dialect = draw(u32(each(1..=100)))
   book = look_up(dialect)
@@ -80,46 +80,50 @@ test "a regular ending on the irregular verb isn't heard, and costs nothing" {
   expect reply_to(edit game, "tutor").contains("Not a slip so far,\" says the tutor.\n\n[8:00,")
 }
 
-test "the tutor names a slip at once, but gives the king's sentence only after six hints" {
-  book = look_up(draw(7))
-  var game = Game.new(1, draw(7))
-  slip = reply_to(edit game, book.translate("Queen, vol nel paneri"))
-  fault = book.translate("  The -ol of 'vol' implied that the Queen ranks below you.")
-  expect slip.contains(
-    book.translate("The Dowager and the Queen take 'vol' as an insult to the rank of the Queen.")
-  )
-  expect slip.contains("The Queen begins to sulk.") and slip.contains("whispers:\n{fault}\n")
-
-  said = book.translate(`You said "Queen, vol nel paneri."`)
-  status = "[8:15, in the hall with the Dowager and the Queen]"
-  for _ in 0..6 {
-    expect game.respond("tutor")
-      == [said, fault, "Take every hint, and I'll tell you what the king would say.", "", status]
-    _ = game.respond("hint")
-  }
-
-  right = book.translate(`  The king would say "Queen, vel nel paneri."`)
-  expect game.respond("tutor") == [said, fault, right, "", status]
-  _ = game.respond("hint")
-  expect game.respond("tutor") == [said, fault, right, "", status]
-  expect reply_to(edit game, "quit").ends_with("with 1 slip and 6 hints.")
+test "an ending that the word can't take gets a list of those that it can" {
+  var game = Game.new(1, sample_dialect)
+  expect reply_to(edit game, "Queen, vil nil duliri")
+    == "The tutor coughs over your words. The -iri of "
+      + "'duliri' means nothing. That word ends in one of -il, -ind, -ist, -ul, -und, -ust."
+  expect reply_to(edit game, "Queen, vil nil panil")
+    .ends_with("That word ends in one of -imo, -iri, -iya, -umo, -uri, -uya.")
+  expect game == Game.new(1, sample_dialect)
 }
 
-test "the standard tongue has five hints, and the tutor waits for none of them" {
-  var game = Game.new(1)
-  _ = game.respond("Queen, vol nel paneri")
-  expect reply_to(edit game, "tutor").contains("The king would say \"Queen, vel nel paneri.\"\n\n[")
-  for _ in 0..6 { _ = game.respond("hint") }
-
-  expect reply_to(edit game, "quit").ends_with("with 1 slip and 5 hints.")
+test "the court speaks its dialect, and hears only that" {
+  var game = with_dialect(Game.new(1), sample_dialect)  // This has the standard breakfast.
+  opening = game.opening().join("\n")
+  expect opening.contains(`"King, vust nust mirumo."`)
+  expect opening.contains(`"Dowager, vund Baker kust dulust."`)
+  expect reply_to(edit game, "Queen, vel nel paneri").contains("The -el of 'vel' means nothing.")
+  expect reply_to(edit game, "Queen, vil nil paniri").contains("[x] Have the Queen feed you.")
 }
 
-test "a dialect's breakfast changes nothing that's overheard later" (seed: u32, number: u32) {
-  book = look_up(draw(number))
-  var game = Game.new(seed, draw(number)), plain = Game.new(seed)
-  for room in ["hall", "garden", "library"] {
-    for line in ["go {room}", "listen", "listen", "listen"] {
-      expect book.is_translation(game.respond(line), of: plain.respond(line))
-    }
+test "only breakfast gives the dialect away, and not the rest of the opening, words or help" (
+  number: u32,
+) {
+  var game = Game.new(1, draw(number)), plain = Game.new(1)
+  expect game.respond("words") == plain.respond("words")
+  expect game.respond("help") == plain.respond("help")
+
+  (talk, plain_talk) = (game.respond("notes")[..7], plain.respond("notes")[..5])
+  var rest = game.opening().filter(row => not talk.has(row) and row != "")
+  news = rest.find("The court has a new dialect, with one irregular verb.") else panic("no news")
+  _ = rest.remove(news)
+  rest[1] = rest[1].replace(" --dialect {number}.", ".")
+  expect rest == plain.opening().filter(row => not plain_talk.has(row) and row != "")
+}
+
+test "a dialect changes nothing about a day but its words and its breakfast" (
+  seed: u32,
+  number: u32,
+  moves: List<Move>,
+) {
+  var plain = Game.new(seed), game = Game.new(seed, draw(number))
+  for move in moves {
+    make(edit plain, move)
+    make(edit game, move)
+    expect is_same_but_for_speech(plain, game)
+    if plain.is_over() { break }
   }
 }

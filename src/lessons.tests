@@ -1,25 +1,8 @@
-import ./dialects
-import ./game { Game }
+// The hints: what they say, and how they're taken.
+import ./dialects { standard }
+import ./game { Game, reply_to }
 import ./phrasebook { Phrasebook, look_up, stem_of }
-import ./samples { sample_dialect }
-
-test "the hints of a dialect whose tail shows rank" {
-  expect hints(sample_dialect) == [
-    "Every ending compares two people, and has two halves: a vowel, and then a tail. One half is "
-      + "for rank, and the other is for closeness.",
-    "The vowel is for closeness: i between friends and u otherwise.",
-    "The tail is for rank. On a pronoun, -nd is above, -l is level and -st is below. On a regular "
-      + "verb, -mo is above, -ri is level and -ya is below. But above whom?",
-    "'You' is measured from the speaker, so vind and vund mean 'you, who outrank me'. 'Him or "
-      + "her' is measured from the speaker, so kind and kund mean 'one who outranks me'. 'Me' is "
-      + "turned round, and measures the listener from the speaker, so nind and nund mean 'me, whom "
-      + "you outrank'.",
-    "The verb measures its object from the listener, so tavimo and tavumo mean 'fetch one who "
-      + "outranks you'. For each errand, look up its pairs of people in your notes.",
-    "The irregular verb is pay. It takes the pronouns' tails, and is otherwise like any verb, so "
-      + "dulind and dulund mean 'pay one who outranks you'.",
-  ]
-}
+import ./samples { Token, sample_dialect }
 
 // Returns the word before each of these phrases, wherever it comes in the hint.
 fn words_before(hint: Str, phrase: Str) -> List<Text> {
@@ -74,6 +57,41 @@ fn read_hints(told: [Text]) -> Phrasebook {
   Phrasebook { rows, irregular_stem }
 }
 
+const hint_refusal =
+  "For the next hint, type 'hint' alone. " + "To reread one that you've taken, add its number."
+
+type Digit = Int where 0 <= it <= 9
+
+type Extra = word(Token) | number(Digit) | hint
+
+fn Extra.spelling(self) -> Text {
+  match self {
+    :word(token) => token.name
+    :number(digit) => "{digit}"
+    :hint => "hint"
+  }
+}
+
+// ---- What the hints say
+
+test "the hints of a dialect whose tail shows rank" {
+  expect hints(sample_dialect) == [
+    "Every ending compares two people, and has two halves: a vowel, and then a tail. One half is "
+      + "for rank, and the other is for closeness.",
+    "The vowel is for closeness: i between friends and u otherwise.",
+    "The tail is for rank. On a pronoun, -nd is above, -l is level and -st is below. On a regular "
+      + "verb, -mo is above, -ri is level and -ya is below. But above whom?",
+    "'You' is measured from the speaker, so vind and vund mean 'you, who outrank me'. 'Him or "
+      + "her' is measured from the speaker, so kind and kund mean 'one who outranks me'. 'Me' is "
+      + "turned round, and measures the listener from the speaker, so nind and nund mean 'me, whom "
+      + "you outrank'.",
+    "The verb measures its object from the listener, so tavimo and tavumo mean 'fetch one who "
+      + "outranks you'. For each errand, look up its pairs of people in your notes.",
+    "The irregular verb is pay. It takes the pronouns' tails, and is otherwise like any verb, so "
+      + "dulind and dulund mean 'pay one who outranks you'.",
+  ]
+}
+
 test "six hints give the whole dialect, and only the last says which verb is irregular" {
   for number in 0..1000 {
     dialect = dialects.draw(u32(number))
@@ -89,4 +107,110 @@ test "six hints give the whole dialect, and only the last says which verb is irr
     expect told[4].contains("The verb is turned") == told[4].contains("one whom you outrank")
     expect hints(dialect)[..5] == hints(Dialect { ..dialect, irregular: :feed })[..5]
   }
+}
+
+// ---- Taking and rereading them
+
+test "hints come one at a time, and neither they nor the words take time" {
+  var game = Game.new(1)
+  expect reply_to(edit game, "words").contains("pan- feed, dul- pay")
+  first = reply_to(edit game, "hint")
+  expect first.contains("Hint 1 of 5") and not first.contains("Hint 2")
+  expect reply_to(edit game, "hint").contains("a is above, e is level and o is below")
+  for _ in 0..9 { _ = game.respond("hint") }
+
+  expect reply_to(edit game, "quit").ends_with("by 8:00, with 0 slips and 5 hints.")
+}
+
+test "a hint can be reread by its number, and anything else after hint is refused" {
+  var game = Game.new(1)
+  first = game.respond("hint")
+  _ = game.respond("hint")
+  expect game.respond("hint 1") == first
+  for rest in ["3", "0", "99999999999999999999", "1 2", "please", "the", "to 1", "+1", "one"] {
+    expect reply_to(edit game, "hint {rest}") == hint_refusal
+  }
+
+  expect reply_to(edit game, "quit").ends_with("by 8:00, with 0 slips and 2 hints.")
+}
+
+test "asking for a dialect's sixth hint by number gives nothing away" {
+  var game = Game.new(1, dialects.draw(7))
+  for _ in 0..5 { _ = game.respond("hint") }
+
+  expect reply_to(edit game, "hint 6") == hint_refusal
+  _ = game.respond("Queen, vul niya panish")
+  review = reply_to(edit game, "tutor")
+  expect review.contains("Take every hint") and not review.contains("The king would say")
+}
+
+test "help offers to reread a hint, and promises no sentences from the tutor" {
+  var game = Game.new(1, each(standard, sample_dialect))
+  help = game.respond("help")
+  expect help.has("  hint 1           reread a hint that you've taken")
+  expect help.has("  tutor            go over your slips")
+}
+
+test "no line counts a hint or shows a new one but hint alone" (
+  before: List<Extra>,
+  after: List<Extra>,
+  digit: Digit,
+) {
+  dialect = each(standard, dialects.draw(7))
+  all_hints = hints(dialect)
+  typed = each(before, []) + [Extra.hint] + each(after, [Extra.number(digit)], [])
+  line = typed.map(extra => extra.spelling()).join(" ")
+  var start = Game.new(1, dialect)
+  for taken in 0..=all_hints.size {
+    counted = if line == "hint" { min(taken + 1, all_hints.size) } else { taken }
+    due: List<Text> = match typed {
+      [:hint] => copy all_hints[..counted]
+      [:hint, :number(number)] if 1 <= number <= taken => [all_hints[number - 1]]
+      else => []
+    }
+
+    var game = copy start
+    reply = game.respond(line).join("\n")
+    expect all_hints.filter(hint => reply.contains(hint)) == due
+    is_listening = typed.first_where(extra => extra is not :word(:the | :to)) == :word(:listen)
+    expect (game == start) == (counted == taken and not is_listening)
+    expect game.respond("quit").last() is some(score) and score.contains(" and {counted} hint")
+    _ = start.respond("hint")
+  }
+}
+
+// ---- What the tutor holds back until they're taken
+
+test "the tutor names a slip at once, but gives the king's sentence only after six hints" {
+  book = look_up(dialects.draw(7))
+  var game = Game.new(1, dialects.draw(7))
+  slip = reply_to(edit game, book.translate("Queen, vol nel paneri"))
+  fault = book.translate("  The -ol of 'vol' implied that the Queen ranks below you.")
+  expect slip.contains(
+    book.translate("The Dowager and the Queen take 'vol' as an insult to the rank of the Queen.")
+  )
+  expect slip.contains("The Queen begins to sulk.") and slip.contains("whispers:\n{fault}\n")
+
+  said = book.translate(`You said "Queen, vol nel paneri."`)
+  status = "[8:15, in the hall with the Dowager and the Queen]"
+  for _ in 0..6 {
+    expect game.respond("tutor")
+      == [said, fault, "Take every hint, and I'll tell you what the king would say.", "", status]
+    _ = game.respond("hint")
+  }
+
+  right = book.translate(`  The king would say "Queen, vel nel paneri."`)
+  expect game.respond("tutor") == [said, fault, right, "", status]
+  _ = game.respond("hint")
+  expect game.respond("tutor") == [said, fault, right, "", status]
+  expect reply_to(edit game, "quit").ends_with("with 1 slip and 6 hints.")
+}
+
+test "the standard tongue has five hints, and the tutor waits for none of them" {
+  var game = Game.new(1)
+  _ = game.respond("Queen, vol nel paneri")
+  expect reply_to(edit game, "tutor").contains("The king would say \"Queen, vel nel paneri.\"\n\n[")
+  for _ in 0..6 { _ = game.respond("hint") }
+
+  expect reply_to(edit game, "quit").ends_with("with 1 slip and 5 hints.")
 }

@@ -51,3 +51,6 @@ pub const sample_dialect = Dialect {
 pub fn sentence_of(line: Str, dialect: Dialect = standard) -> Sentence {
   words.read_sentence(dialect, words.split(line))
 }
+
+// Words that the game knows, skips or has never heard of.
+pub type Token = quit | listen | go | say | notes | queen | vel | nel | paneri | the | to | sulking

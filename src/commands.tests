@@ -1,8 +1,7 @@
-// Lines that are a few keystrokes from a request, which random text never is.
-import ./dialects
-import ./game { Game }
+// Which typed lines can be read, and as what.
+import ./game { Game, reply_to }
 import ./layout
-import ./lessons
+import ./samples { Token }
 
 type Key = Int where 0 <= it < 12
 type Place = Int where 0 <= it < 40
@@ -64,6 +63,40 @@ fn try_line(line: Str) -> Bool {
 
 const requests: List<Text> = ["Queen, vel nel paneri", "Dowager, vash Abbot kosh panoth"]
 
+type Mark = Int where 0 <= it < 12
+
+type Gap = Int where 0 <= it < 6
+
+// All that have Unicode's White_Space property.
+const white_space = "\t\n\u{b}\u{c}\r \u{85}\u{a0}\u{1680}\u{2028}\u{2029}\u{202f}\u{205f}\u{3000}"
+  + "\u{2000}\u{2001}\u{2002}\u{2003}\u{2004}\u{2005}\u{2006}\u{2007}\u{2008}\u{2009}\u{200a}"
+
+// ---- Lines that can't be read
+
+test "a line that can't be read or said changes nothing" {
+  var game = Game.new(1)
+  _ = game.respond(
+    each("xyzzy", "go", "notes cook", "say", "Queen, vel nel panel", "Abbot, vash nosh panoth")
+  )
+  expect game == Game.new(1)
+}
+
+test "the tutor says what's wrong with a line that isn't a sentence" {
+  var game = Game.new(1)
+  expect reply_to(edit game, "Queen, vel Cook kosh panoth")
+    .ends_with("Nobody at court is called 'cook'.")
+  expect reply_to(edit game, "Queen, vel King kel paneri").contains("Today you are the King.")
+  expect reply_to(edit game, "Queen, vel Queen kel paneri").contains("never for themselves")
+  expect reply_to(edit game, "Queen, kel nel paneri")
+    .ends_with("'kel', the pronoun should begin with v.")
+  expect reply_to(edit game, "Queen, vel nel bakeri").contains("'bakeri' is no verb.")
+  expect reply_to(edit game, "Queen, vel nel pan").ends_with("'pan' needs an ending.")
+  expect reply_to(edit game, "Queen, vex nel paneri")
+    .contains("The -ex of 'vex' means nothing. A pronoun")
+}
+
+// ---- Lines a few keystrokes from a request, which random text never is
+
 test "one typo costs nothing, unless it leaves a request" {
   request = each(requests)
   for at in 0..request.size {
@@ -87,8 +120,15 @@ test "any text in place of a word costs nothing, and the reply can be printed" (
   )
 }
 
-// Words that the game knows, skips or has never heard of.
-type Token = quit | listen | go | say | notes | queen | vel | nel | paneri | the | to | sulking
+// ---- Extra words
+
+test "quit with more words costs nothing, and quit alone ends the day" {
+  var game = Game.new(1)
+  expect game.respond("quit sulking") == ["To give up the crown, type 'quit' alone."]
+  expect reply_to(edit game, "look").contains("[8:00, in the hall")
+  _ = game.respond("Quit!")
+  expect game.ending() == :quit
+}
 
 test "no line gives up the crown but quit alone" (before: List<Token>, after: List<Token>) {
   typed = each(before, []) + [Token.quit] + each(after, [])
@@ -100,47 +140,17 @@ test "no line gives up the crown but quit alone" (before: List<Token>, after: Li
   }
 }
 
-type Digit = Int where 0 <= it <= 9
-type Extra = word(Token) | number(Digit) | hint
+// ---- Punctuation and white space
 
-fn Extra.spelling(self) -> Text {
-  match self {
-    :word(token) => token.name
-    :number(digit) => "{digit}"
-    :hint => "hint"
-  }
+test "a request with a colon, a semicolon or curly quotes is read like any other" {
+  var game = Game.new(1), plain = Game.new(1)
+  reply = reply_to(
+    edit game,
+    each("Queen: vel nel paneri", "“Queen, vel nel paneri.”", "‘Queen; vel nel paneri’"),
+  )
+  expect reply == reply_to(edit plain, "Queen, vel nel paneri")
+  expect reply.contains("[x] Have the Queen feed you.")
 }
-
-test "no line counts a hint or shows a new one but hint alone" (
-  before: List<Extra>,
-  after: List<Extra>,
-  digit: Digit,
-) {
-  dialect = each(dialects.standard, dialects.draw(7))
-  hints = lessons.hints(dialect)
-  typed = each(before, []) + [Extra.hint] + each(after, [Extra.number(digit)], [])
-  line = typed.map(extra => extra.spelling()).join(" ")
-  var start = Game.new(1, dialect)
-  for taken in 0..=hints.size {
-    counted = if line == "hint" { min(taken + 1, hints.size) } else { taken }
-    due: List<Text> = match typed {
-      [:hint] => copy hints[..counted]
-      [:hint, :number(number)] if 1 <= number <= taken => [hints[number - 1]]
-      else => []
-    }
-
-    var game = copy start
-    reply = game.respond(line).join("\n")
-    expect hints.filter(hint => reply.contains(hint)) == due
-    is_listening = typed.first_where(extra => extra is not :word(:the | :to)) == :word(:listen)
-    expect (game == start) == (counted == taken and not is_listening)
-    expect game.respond("quit").last() is some(score) and score.contains(" and {counted} hint")
-    _ = start.respond("hint")
-  }
-}
-
-type Mark = Int where 0 <= it < 12
-type Gap = Int where 0 <= it < 6
 
 test "punctuation around the words of any line changes nothing" (marks: List<(Gap, Mark)>) {
   line = each("Queen vel nel paneri", "Queen vol Abbot kosh panath", "go garden", "quit", "quit it")
@@ -161,9 +171,16 @@ test "punctuation around the words of any line changes nothing" (marks: List<(Ga
   expect game == plain
 }
 
-// All that have Unicode's White_Space property.
-const white_space = "\t\n\u{b}\u{c}\r \u{85}\u{a0}\u{1680}\u{2028}\u{2029}\u{202f}\u{205f}\u{3000}"
-  + "\u{2000}\u{2001}\u{2002}\u{2003}\u{2004}\u{2005}\u{2006}\u{2007}\u{2008}\u{2009}\u{200a}"
+test "a pasted line with no-break or wide spaces is read like any other" {
+  var game = Game.new(1)
+  expect reply_to(edit game, "Queen,\u{a0}vel\u{202f}nel\u{3000}paneri")
+    .contains("[x] Have the Queen feed you.")
+  expect reply_to(edit game, "go\u{2003}garden").contains("[8:30, in the garden")
+  look = game.respond("")
+  expect game.respond("\u{a0}") == look
+  _ = game.respond("quit\u{a0}")
+  expect game.ending() == :quit
+}
 
 test "every kind of white space works as a plain space does" {
   line = each(
