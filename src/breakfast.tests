@@ -1,6 +1,6 @@
 // Reads breakfast off the screen, on many days.
 import ./dialects { draw }
-import ./game { Game, breakfast_in, with_breakfast }
+import ./game { Game, breakfast_in, first_status, with_breakfast }
 import ./grammar { Request }
 import ./phrasebook { look_up }
 
@@ -80,7 +80,7 @@ test "a request is spelled the same on any day, and none is marked as not to be 
 test "breakfast goes into the notes in the order spoken, ahead of the later talk" {
   var game = Game.new(u32(each(1..=20)), draw(7))
   rows = breakfast_in(game.opening())
-  status: List<Text> = ["", "[8:00, in the hall with the Dowager and the Queen]"]
+  status: List<Text> = ["", first_status]
   expect game.respond("notes") == rows + status
   expect game.respond("notes queen dowager")
     == rows.filter(row => row.contains("Queen") and row.contains("Dowager")) + status

@@ -1,5 +1,5 @@
 // Which typed lines can be read, and as what.
-import ./game { Game, reply_to }
+import ./game { Game, first_status, reply_to }
 import ./layout
 import ./samples { Token }
 
@@ -81,6 +81,15 @@ test "a line that can't be read or said changes nothing" {
   expect game == Game.new(1)
 }
 
+test "an unknown place, person or command gets advice, and takes no time" {
+  var game = Game.new(1)
+  expect game.respond("go cellar")
+    == ["You can go to the hall, the garden, the library or a courtier."]
+  expect game.respond("notes cook") == ["Nobody at court goes by that name. Try 'look'."]
+  expect game.respond("xyzzy") == ["The tutor doesn't follow. Try 'help'."]
+  expect game.respond("look").last() == first_status
+}
+
 test "the tutor says what's wrong with a line that isn't a sentence" {
   var game = Game.new(1)
   expect reply_to(edit game, "Queen, vel Cook kosh panoth")
@@ -121,6 +130,15 @@ test "any text in place of a word costs nothing, and the reply can be printed" (
 }
 
 // ---- Extra words
+
+test "say before a request, and words after listen, change nothing" {
+  var game = Game.new(1), plain = Game.new(1)
+  expect game.respond("say Queen, vel nel paneri") == plain.respond("Queen, vel nel paneri")
+  expect game.respond("listen to the Abbot") == plain.respond("listen")
+  closing = game.respond("quit")
+  expect closing == plain.respond("quit")
+  expect closing.last() == "Day 1: 1 of 8 errands by 8:30, with 0 slips and 0 hints."
+}
 
 test "quit with more words costs nothing, and quit alone ends the day" {
   var game = Game.new(1)

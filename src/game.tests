@@ -21,6 +21,8 @@ pub fn is_same_but_for_speech(a: Game, b: Game) -> Bool {
 
 // ---- Helpers that play a game
 
+pub const first_status = "[8:00, in the hall with the Dowager and the Queen]"
+
 pub fn reply_to(edit game: Game, line: Str) -> Text { game.respond(line).join("\n") }
 
 // Makes the request without a slip.
@@ -41,6 +43,18 @@ pub fn ends_with_belief(take game: Game, believers: Str, order: Str) -> Bool {
 }
 
 pub fn breakfast_in(opening: [Text]) -> List<Text> { opening.filter(row => row.ends_with(")")) }
+
+// Goes to each listener in turn and asks correctly. Returns the last reply.
+fn do_errands(edit game: Game) -> Text {
+  var reply = ""
+  for errand in copy game.errands {
+    expect not game.is_over()
+    _ = game.respond("go {errand.request.listener}")
+    reply = ask(edit game, errand.request.listener, errand.request.verb, errand.request.object)
+  }
+
+  reply
+}
 
 // One step of a generated day.
 pub type Move =
@@ -91,6 +105,17 @@ test "walking takes a quarter of an hour, and looking takes none" {
   expect reply_to(edit game, "go queen").contains("[8:30, in the hall")
 }
 
+test "a walk to where the player is, or to the bakehouse, takes no time" {
+  var game = Game.new(1)
+  for (line, answer) in [
+    ("go hall", "You're there already."),
+    ("go king", "You're there already."),
+    ("go bakehouse", "The bakehouse is barred from inside. Smoke curls under the door."),
+  ] {
+    expect game.respond(line) == [answer, "", first_status]
+  }
+}
+
 test "a look shows who is suspicious" {
   var game = Game.new(1)
   _ = game.respond("Queen, val nel paneri")
@@ -128,15 +153,23 @@ test "only those in the room are overheard, and an empty room costs no time" (se
 // ---- How the day ends
 
 test "the day is won when the list is done" (seed: u32) {
-  var game = Game.new(seed), reply = ""
-  for errand in copy game.errands {
-    expect not game.is_over()
-    _ = game.respond("go {errand.request.listener}")
-    reply = ask(edit game, errand.request.listener, errand.request.verb, errand.request.object)
-  }
-
+  var game = Game.new(seed)
+  reply = do_errands(edit game)
   expect game.ending() == :finished
   expect reply.contains("Not one slip!") and not reply.contains("go to bed believing")
+}
+
+test "the king's thanks go by the number of slips" {
+  (slips, thanks) = each(
+    (2, "He makes you Baker to the Crown, with a small hat of your own."),
+    (3, "He lets you keep the day's wages, and the tutor lies down."),
+    (5, "He lets you keep the day's wages, and the tutor lies down."),
+    (6, "He'll be sorting out who outranks whom until spring."),
+  )
+  var game = Game.new(1)
+  for _ in 0..slips { _ = game.respond("Queen, vel Baker kol duloth") }
+
+  expect do_errands(edit game).contains("\n{thanks}\n")
 }
 
 test "the last errand can be done in the last quarter of an hour" {
@@ -149,13 +182,15 @@ test "the last errand can be done in the last quarter of an hour" {
 }
 
 test "the day ends at sundown" {
-  var game = Game.new(1)
-  for turn in 0..day.sundown {
+  var game = Game.new(1), reply = ""
+  for turn in 0..48 {
     expect not game.is_over()
-    _ = game.respond(if turn % 2 == 0 { "go garden" } else { "go hall" })
+    reply = reply_to(edit game, if turn % 2 == 0 { "go garden" } else { "go hall" })
   }
 
   expect game.ending() == :sundown
+  expect reply.contains("\n\nThe sun sets with errands still undone.")
+  expect reply.ends_with("\nDay 1: 0 of 8 errands by 20:00, with 0 slips and 0 hints.")
 }
 
 test "the third clue unmasks the player, who is then addressed as a baker" {

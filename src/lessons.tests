@@ -1,6 +1,6 @@
 // The hints: what they say, and how they're taken.
 import ./dialects { standard }
-import ./game { Game, reply_to }
+import ./game { Game, first_status, reply_to }
 import ./phrasebook { Phrasebook, look_up, stem_of }
 import ./samples { Token, sample_dialect }
 
@@ -132,6 +132,16 @@ test "a hint can be reread by its number, and anything else after hint is refuse
   }
 
   expect reply_to(edit game, "quit").ends_with("by 8:00, with 0 slips and 2 hints.")
+}
+
+test "marks and leading zeros don't stop a hint from being reread, but a word before hint does" {
+  var game = Game.new(1)
+  first = game.respond("hint")
+  expect first[0].starts_with("Hint 1 of 5: ") and first[1..] == ["", first_status]
+  for line in ["hint -1", "hint 01", "Hint 1."] { expect game.respond(line) == first }
+
+  expect reply_to(edit game, "the hint") == hint_refusal
+  expect reply_to(edit game, "quit").ends_with("with 0 slips and 1 hint.")
 }
 
 test "asking for a dialect's sixth hint by number gives nothing away" {

@@ -8,6 +8,14 @@ test "a faultless request is obeyed, and its errand is ticked off" {
   expect reply_to(edit game, "tutor").contains("Not a slip")
 }
 
+test "a request to someone who is elsewhere takes no time, and the tutor says where they are" {
+  var game = Game.new(1)
+  for (listener, room) in [("Abbot", "library"), ("Baker", "bakehouse")] {
+    expect game.respond("{listener}, vosh nash panath")
+      == ["The tutor coughs over your words. The {listener} is in the {room}.", "", first_status]
+  }
+}
+
 test "a slip is taken up by the room, and named by the tutor" {
   var game = Game.new(1)
   reply = reply_to(edit game, "Queen, vol nel paneri")
@@ -40,6 +48,32 @@ test "fetching and dismissing change who is in earshot" {
   expect game.court.is_in_earshot(:abbot)
   expect ask(edit game, :queen, :dismiss, :abbot).contains("The Abbot leaves for the garden.")
   expect not game.court.is_in_earshot(:abbot)
+}
+
+test "a courtier who is dismissed from the garden goes to the library" {
+  var game = Game.new(1)
+  _ = game.respond("go garden")
+  expect game.respond("Marshal, vosh Scribe kol zugori").has("The Scribe leaves for the library.")
+  expect game.respond("look").has("In the library: the Abbot, the Jester and the Scribe.")
+}
+
+test "a fetch or a dismissal that can move nobody is still obeyed, and takes its turn" {
+  var game = Game.new(1)
+  rooms = game.look()
+  for (line, remark) in [
+    ("Queen, vel Dowager kash tavath", "The page doesn't have far to go."),
+    (
+      "Queen, vel Baker kosh tavoth",
+      "The bakehouse is barred from inside. Smoke curls under the door.",
+    ),
+    ("Queen, vel nel zugeri", "You stay where you are. It's your palace."),
+    ("Queen, vel Abbot kosh zugoth", "The Abbot is elsewhere already."),
+  ] {
+    expect game.respond(line)[2] == remark
+    expect game.look() == rooms
+  }
+
+  expect game.status().starts_with("[9:00, ")
 }
 
 test "nobody can move the King or the Baker" {
