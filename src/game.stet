@@ -1,8 +1,8 @@
 // One day at court. Each line that the player types gets some lines in reply.
 part promises, requests
 
-import random { Rng }
 import ./baker_gap { has_gap_above_baker }
+import ./breakfast
 import ./chatter
 import ./commands { Command, Confusion, read_command }
 import ./court {
@@ -10,6 +10,7 @@ import ./court {
 }
 import ./day
 import ./dialects { Dialect, standard }
+import ./dice
 import ./endings { Ending }
 import ./errands { Errand, deal_errands }
 import ./grammar { Request, Sentence, Verb, is_grammatical }
@@ -29,6 +30,8 @@ pub type Game {
   dialect: Dialect,
   court: Court,
   errands: List<Errand>,
+  // The later talk is chosen by what's in `notes`, and has to be the same in every dialect. A
+  // dialect has its own breakfast, so that's kept apart.
   breakfast: List<Note>,
   notes: List<Note> = [],  // All that's been overheard since breakfast.
   faulty_sentences: List<Sentence> = [],
@@ -40,13 +43,13 @@ pub type Game {
 // The same seed, dialect and lines always give the same day.
 pub fn Game.new(seed: u32, dialect: Dialect = standard) -> Game {
   claim every note in result.breakfast + result.notes { is_faithful(note, result.court) }
-  claim result.breakfast.map(note => note.sentence.request) == chatter.breakfast(seed, dialect)
+  claim result.breakfast.map(note => note.sentence.request) == breakfast.requests(seed, dialect)
   claim has_gap_above_baker(result.court, result.turn)
 
-  var rng = random.new(seed)
+  var rng = dice.for_court_and_errands(seed)
   court = Court.deal(edit rng)
-  breakfast = chatter.breakfast(seed, dialect).map(request => overhear(court, request))
-  Game { seed, dialect, court, errands: deal_errands(edit rng), breakfast }
+  overheard = breakfast.requests(seed, dialect).map(request => overhear(court, request))
+  Game { seed, dialect, court, errands: deal_errands(edit rng), breakfast: overheard }
 }
 
 // An errand that's finished in the last turn still counts, unless it gave the player away.
@@ -260,15 +263,8 @@ fn Game.go(edit self, room: Room) -> List<Text> {
   [story.arrival(room)]
 }
 
-// Each use of chance has its own numbers each turn, so that one can't disturb another.
-type Chance = talk | wandering
-
-fn Game.dice(self, chance: Chance) -> Rng {
-  random.stream(@seed, @turn * Chance.all.size + Int(chance))
-}
-
 fn Game.listen(edit self) -> List<Text> {
-  var rng = @dice(:talk)
+  var rng = dice.for_turn(@seed, @turn, :talk)
   heard = chatter.conversation(@court, @errands, @notes, edit rng)
   if heard.is_empty() { return ["There's nobody here to overhear."] }
   @notes.extend(heard)
@@ -284,7 +280,7 @@ fn Game.pass_time(edit self, staying: [Person]) -> List<Text> {
 
   claim @turn == old @turn + 1
 
-  var rng = @dice(:wandering)
+  var rng = dice.for_turn(@seed, @turn, :wandering)
   @turn += 1
   person = Person.all[rng.below(Person.all.size)]
   room = open_rooms[rng.below(open_rooms.size)]

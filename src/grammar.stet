@@ -15,6 +15,9 @@ pub table Verb | stem: Str {
   dismiss      | "zug"
 }
 
+// Courtiers don't fetch or dismiss each other, since nobody would move.
+pub const small_talk: List<Verb> = [:feed, :pay, :advise, :serenade, :praise]
+
 // What a sentence asks for. Its object may be the speaker, as in "Jester, serenade me".
 pub data Request { speaker: Person, listener: Person, verb: Verb, object: Person }
   where speaker != listener and object != listener

@@ -95,7 +95,7 @@ fn Game.say(edit self, sentence: Sentence) -> List<Text> {
 }
 
 fn Game.overhear_changes(edit self, before: Court) -> List<Text> {
-  var rng = @dice(:talk)
+  var rng = dice.for_turn(@seed, @turn, :talk)
   heard = chatter.changed_talk(before, @court, edit rng)
   if heard.is_empty() { return [] }
   @notes.extend(heard)
