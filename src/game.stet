@@ -6,7 +6,8 @@ import ./breakfast
 import ./chatter
 import ./commands { Command, Confusion, read_command }
 import ./court {
-  Court, Room, convinces_the_room, is_present, open_rooms, spares_the_absent, upsets_nobody,
+  Court, Hearing, Room, convinces_the_room, is_present, open_rooms, spares_the_absent,
+  upsets_nobody,
 }
 import ./day
 import ./dialects { Dialect, standard }

@@ -7,6 +7,20 @@ import ./minds { Reaction }
 import ./people { Person, mention_all }
 import ./words
 
+// Returns what the player said, and then what those in the room made of it.
+pub fn report(
+  dialect: Dialect,
+  sentence: Sentence,
+  hearings: [Hearing],
+  before: Court,
+  after: Court,
+) -> List<Text> {
+  ["You say \"{words.spell(dialect, sentence)}\" ({words.translate(sentence.request)})"]
+    + reactions(dialect, sentence, hearings)
+    + second_thoughts(dialect, sentence, hearings, after)
+    + moods(before, after)
+}
+
 // Begins a sentence about some courtiers, as in "The Abbot takes" or "The Abbot and the Jester
 // take".
 fn they(people: [Person], verb: Str) -> Text {
@@ -26,7 +40,7 @@ fn taken_as(reaction: Reaction) -> Text {
 }
 
 // Returns a line for each way that the words were taken, with all who took them that way.
-pub fn reactions(dialect: Dialect, sentence: Sentence, hearings: [Hearing]) -> List<Text> {
+fn reactions(dialect: Dialect, sentence: Sentence, hearings: [Hearing]) -> List<Text> {
   var hearers_of = Map<Reaction, List<Person>>()
   for hearing in hearings {
     for reaction in hearing.reactions() {
@@ -52,7 +66,7 @@ pub fn reactions(dialect: Dialect, sentence: Sentence, hearings: [Hearing]) -> L
 
 // Returns a line for each word that was taken as a promotion or an insult, and isn't believed now
 // that the request is over. Those who have just seen through the swap are left out.
-pub fn second_thoughts(
+fn second_thoughts(
   dialect: Dialect,
   sentence: Sentence,
   hearings: [Hearing],
@@ -75,7 +89,7 @@ fn thinks_better(hearing: Hearing, slot: Slot, after: Court) -> Bool {
 }
 
 // Returns a line for each change of mood among those in the room.
-pub fn moods(before: Court, after: Court) -> List<Text> {
+fn moods(before: Court, after: Court) -> List<Text> {
   company = after.company()
   var lines = List<Text>()
   hurt = company.filter(each => after.mind(each).sulks_until > before.mind(each).sulks_until)

@@ -52,43 +52,25 @@ fn Game.say(edit self, sentence: Sentence) -> List<Text> {
 
   before = copy @court
   hearings = @court.proclaim(sentence, @turn)
-  var lines: List<Text> = [
-    "You say \"{words.spell(@dialect, sentence)}\" ({words.translate(request)})",
-  ]
-  lines += narration.reactions(@dialect, sentence, hearings)
-    + narration.second_thoughts(@dialect, sentence, hearings, @court)
-    + narration.moods(before, @court)
+  var lines = narration.report(@dialect, sentence, hearings, before, @court)
 
-  faults = tutor.name_faults(@dialect, @court.truth, sentence)
-  if not faults.is_empty() {
+  has_slip = not words_at_fault(@court.truth, sentence).is_empty()
+  if has_slip {
     @faulty_sentences.push(sentence)
     lines += @overhear_changes(before)
   }
 
-  // A slip stops the request if the listener noticed it, or if it has given the player away.
-  is_stirred = hearings.any(each => {
-    each.impression is :noticed(_)
-      and (each.hearer == listener or @court.mind(each.hearer).is_sure())
-  })
-
+  refusal = @refusal(listener, hearings)
   spec is_unmasked = any person: Person {
     before.mind(person).doubts < certainty <= @court.mind(person).doubts
   }
 
-  prove if is_unmasked { is_stirred and @is_over() }
+  prove if is_unmasked { refusal is not none and @is_over() }
   spec heard = @court
-  if is_stirred {
-    lines.push("In the stir, the {listener.title} forgets to do as you asked.")
-  } else if @court.mind(listener).is_sulking(@turn) {
-    lines.push("The {listener.title} is sulking, and pretends not to hear.")
-  } else {
-    lines += @obey(request)
-  }
+  lines += if refusal is some(reason) { [reason.describe(listener)] } else { @obey(request) }
 
   prove if is_unmasked { @is_over() and @court == heard and @errands == old @errands }
-  if not faults.is_empty() {
-    lines += ["", "The tutor whispers:"] + faults.map(fault => "  {fault}")
-  }
+  if has_slip { lines += tutor.whisper(@dialect, @court.truth, sentence) }
 
   // Nobody wanders out of the last scene.
   lines + @pass_time(staying: if @is_over() { Person.all } else { [listener, request.object] })
@@ -100,6 +82,28 @@ fn Game.overhear_changes(edit self, before: Court) -> List<Text> {
   if heard.is_empty() { return [] }
   @notes.extend(heard)
   ["", "At once, the talk changes:"] + heard.flat_map(note => note.lines(@dialect)) + [""]
+}
+
+// Why a listener doesn't do as they're asked.
+type Refusal = stirred | sulking
+
+fn Refusal.describe(self, listener: Person) -> Text {
+  match self {
+    :stirred => "In the stir, the {listener.title} forgets to do as you asked."
+    :sulking => "The {listener.title} is sulking, and pretends not to hear."
+  }
+}
+
+// Returns none if the listener will obey the request that the room has just heard.
+fn Game.refusal(self, listener: Person, hearings: [Hearing]) -> Refusal? {
+  // A slip stops the request if the listener noticed it, or if it has given the player away.
+  is_stirred = hearings.any(each => {
+    each.impression is :noticed(_)
+      and (each.hearer == listener or @court.mind(each.hearer).is_sure())
+  })
+
+  if is_stirred { return :stirred }
+  if @court.mind(listener).is_sulking(@turn) { :sulking } else { none }
 }
 
 fn Game.obey(edit self, request: Request) -> List<Text> {

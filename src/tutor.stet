@@ -18,7 +18,7 @@ fn describe(implication: Implication) -> Text {
 }
 
 // Returns a line for each ending at fault, which names it and says what it implied.
-pub fn name_faults(dialect: Dialect, truth: View, sentence: Sentence) -> List<Text> {
+fn name_faults(dialect: Dialect, truth: View, sentence: Sentence) -> List<Text> {
   claim result.size == words_at_fault(truth, sentence).size
 
   words_at_fault(truth, sentence).map(slot => {
@@ -26,6 +26,11 @@ pub fn name_faults(dialect: Dialect, truth: View, sentence: Sentence) -> List<Te
     implied = falsehoods(truth, sentence, slot).map(each => describe(each)).join(", and that ")
     "The -{ending} of '{words.spell_word(dialect, sentence, slot)}' implied that {implied}."
   })
+}
+
+// What the tutor says as soon as a faulty sentence is spoken.
+pub fn whisper(dialect: Dialect, truth: View, sentence: Sentence) -> List<Text> {
+  ["", "The tutor whispers:"] + name_faults(dialect, truth, sentence).map(fault => "  {fault}")
 }
 
 // Goes over a faulty sentence in full.
