@@ -1,5 +1,5 @@
 // One day at court. Each line that the player types gets some lines in reply.
-part promises, requests
+part promises, requests, tutoring
 
 import ./baker_gap { has_gap_above_baker }
 import ./breakfast
@@ -176,7 +176,7 @@ pub fn Game.respond(edit self, line: Str) -> List<Text> {
   // What's correct stays the same all day.
   claim @court.truth == old @court.truth and @dialect == old @dialect
 
-  command = read_command(line, @dialect) catch problem {
+  reply = @carry_out(read_command(line, @dialect)) catch problem {
     return match problem {
       Confusion(confusion) => [confusion.advice()]
       Misreading(misreading) => [
@@ -185,11 +185,6 @@ pub fn Game.respond(edit self, line: Str) -> List<Text> {
     }
   }
 
-  if command is :reread_hint(number) and not (1 <= number <= @hints_taken) {
-    return [Confusion.unknown_hint.advice()]
-  }
-
-  reply = @carry_out(command)
   closing = if @ending() is some(ending) { @epilogue(ending) } else { [@status()] }
   if reply.is_empty() { closing } else { reply + [""] + closing }
 }
@@ -207,8 +202,6 @@ fn Game.epilogue(self, ending: Ending) -> List<Text> {
 }
 
 fn Game.carry_out(edit self, command: Command) -> List<Text> {
-  proved require if command is :reread_hint(number) { 1 <= number <= @hints_taken }
-
   match command {
     :look => @look()
     :go(room) => @go(room)
@@ -220,7 +213,7 @@ fn Game.carry_out(edit self, command: Command) -> List<Text> {
     :errands => @list_errands()
     :vocabulary => lessons.vocabulary()
     :hint => @hint()
-    :reread_hint(number) => [@hint_line(lessons.hints(@dialect), number)]
+    :reread_hint(number) => @reread_hint(number)
     :help => lines_of(story.help)
     :quit => {
       @has_quit = true
@@ -316,17 +309,4 @@ fn Game.reread(self, people: [Person]) -> List<Text> {
 fn Game.list_errands(self) -> List<Text> {
   ["The king's list, to finish by {day.clock(day.sundown)}:"]
     + @errands.map(errand => errand.describe())
-}
-
-// Returns the next hint, after those that were given before.
-fn Game.hint(edit self) -> List<Text> {
-  hints = lessons.hints(@dialect)
-  if @hints_taken < hints.size { @hints_taken += 1 }
-  List.filled_by(@hints_taken, at => @hint_line(hints, at + 1))
-}
-
-fn Game.hint_line(self, hints: [Text], number: Int) -> Text {
-  proved require 1 <= number <= @hints_taken
-
-  "Hint {number} of {hints.size}: {hints[number - 1]}"
 }

@@ -152,20 +152,3 @@ fn Game.take_effect(edit self, verb: Verb, object: Person) -> List<Text> {
     }
   }
 }
-
-fn Game.review_slips(self) -> List<Text> {
-  if @faulty_sentences.is_empty() { return ["\"Not a slip so far,\" says the tutor."] }
-
-  // A player who could copy the king's sentences would have no need to work out the dialect.
-  tells_all = @dialect.is_standard() or @hints_taken == lessons.hints(@dialect).size
-  var lines = List<Text>()
-  for sentence in @faulty_sentences {
-    lines += tutor.review(@dialect, @court.truth, sentence)
-    if tells_all {
-      lines.push(tutor.correction(@dialect, @court.truth, sentence))
-    }
-  }
-
-  if not tells_all { lines.push(tutor.hints_first) }
-  lines
-}
