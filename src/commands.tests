@@ -145,7 +145,7 @@ test "quit with more words costs nothing, and quit alone ends the day" {
   expect game.respond("quit sulking") == ["To give up the crown, type 'quit' alone."]
   expect reply_to(edit game, "look").contains("[8:00, in the hall")
   _ = game.respond("Quit!")
-  expect game.ending() == :quit
+  expect game.outcome() == :quit
 }
 
 test "no line gives up the crown but quit alone" (before: List<Token>, after: List<Token>) {
@@ -197,7 +197,7 @@ test "a pasted line with no-break or wide spaces is read like any other" {
   look = game.respond("")
   expect game.respond("\u{a0}") == look
   _ = game.respond("quit\u{a0}")
-  expect game.ending() == :quit
+  expect game.outcome() == :quit
 }
 
 test "every kind of white space works as a plain space does" {

@@ -62,7 +62,7 @@ test "a translated request does its errand, and a translated clue unmasks the pl
     last = reply_to(edit careless, book.translate("Queen, val nol panori"))
   }
 
-  expect careless.ending() == :unmasked(:dowager)
+  expect careless.outcome() == :unmasked(:dowager)
   expect last.contains(book.translate(`"King, vosh Baker kosh tavath."`))
 }
 

@@ -4,6 +4,7 @@ part promises, requests, tutoring
 import ./baker_gap { has_gap_above_baker }
 import ./breakfast
 import ./chatter
+import ./closing { Outcome }
 import ./commands { Command, Confusion, read_command }
 import ./court {
   Court, Hearing, Room, convinces_the_room, is_present, open_rooms, spares_the_absent,
@@ -12,7 +13,6 @@ import ./court {
 import ./day
 import ./dialects { Dialect, standard }
 import ./dice
-import ./endings { Ending }
 import ./errands { Errand, deal_errands }
 import ./grammar { Request, Sentence, Verb, is_grammatical }
 import ./layout { capitalize, lines_of }
@@ -54,7 +54,7 @@ pub fn Game.new(seed: u32, dialect: Dialect = standard) -> Game {
 }
 
 // An errand that's finished in the last turn still counts, unless it gave the player away.
-pub fn Game.ending(self) -> Ending? {
+pub fn Game.outcome(self) -> Outcome? {
   claim (result is some(:unmasked(_)))
     == any person: Person { @court.mind(person).doubts >= certainty }
 
@@ -67,7 +67,7 @@ pub fn Game.ending(self) -> Ending? {
   if @has_quit { :quit } else { none }
 }
 
-pub fn Game.is_over(self) -> Bool { @ending() is not none }
+pub fn Game.is_over(self) -> Bool { @outcome() is not none }
 
 pub fn Game.opening(self) -> List<Text> {
   news: List<Text> = if @dialect.is_standard() { [] } else { ["", story.new_dialect] }
@@ -185,19 +185,19 @@ pub fn Game.respond(edit self, line: Str) -> List<Text> {
     }
   }
 
-  closing = if @ending() is some(ending) { @epilogue(ending) } else { [@status()] }
-  if reply.is_empty() { closing } else { reply + [""] + closing }
+  footer = if @outcome() is some(outcome) { @epilogue(outcome) } else { [@status()] }
+  if reply.is_empty() { footer } else { reply + [""] + footer }
 }
 
-fn Game.epilogue(self, ending: Ending) -> List<Text> {
+fn Game.epilogue(self, outcome: Outcome) -> List<Text> {
   slip_count = @faulty_sentences.sum(sentence => words_at_fault(@court.truth, sentence).size)
   done = @errands.count(errand => errand.is_done)
   in_dialect = if @dialect.number is some(number) { " in dialect {number}" } else { "" }
   score = "Day {@seed}{in_dialect}: {done} of {@errands.size} errands by {day.clock(@turn)}, "
     + "with {slip_count.with_noun("slip", "slips")} and {@hints_taken.with_noun("hint", "hints")}."
-  endings.scene(@dialect, ending, @court, slip_count)
+  closing.scene(@dialect, outcome, @court, slip_count)
     + [""]
-    + endings.solution(@dialect, @court)
+    + closing.solution(@dialect, @court)
     + ["", score]
 }
 

@@ -155,7 +155,7 @@ test "only those in the room are overheard, and an empty room costs no time" (se
 test "the day is won when the list is done" (seed: u32) {
   var game = Game.new(seed)
   reply = do_errands(edit game)
-  expect game.ending() == :finished
+  expect game.outcome() == :finished
   expect reply.contains("Not one slip!") and not reply.contains("go to bed believing")
 }
 
@@ -178,7 +178,7 @@ test "the last errand can be done in the last quarter of an hour" {
   game.turn = day.sundown - 1
   expect reply_to(edit game, "Queen, vel nel paneri")
     .ends_with("8 of 8 errands by 20:00, with 0 slips and 0 hints.")
-  expect game.ending() == :finished
+  expect game.outcome() == :finished
 }
 
 test "the day ends at sundown" {
@@ -188,7 +188,7 @@ test "the day ends at sundown" {
     reply = reply_to(edit game, if turn % 2 == 0 { "go garden" } else { "go hall" })
   }
 
-  expect game.ending() == :sundown
+  expect game.outcome() == :sundown
   expect reply.contains("\n\nThe sun sets with errands still undone.")
   expect reply.ends_with("\nDay 1: 0 of 8 errands by 20:00, with 0 slips and 0 hints.")
 }
@@ -199,7 +199,7 @@ test "the third clue unmasks the player, who is then addressed as a baker" {
 
   expect not game.is_over()
   reply = reply_to(edit game, "Queen, val nel paneri")
-  expect game.ending() == :unmasked(:dowager)
+  expect game.outcome() == :unmasked(:dowager)
   expect reply.contains(`"King, vosh Baker kosh tavath." (fetch the Baker)`)
   expect reply.contains("The -al of 'val' implied that the Queen ranks above you.")
   expect reply.contains("Dowager > Queen = Baker > ")

@@ -120,7 +120,7 @@ test "a courtier who unmasks the player can't be sent away by the same request" 
   }
 
   reply = reply_to(edit game, "Falconer, vol Scribe kol zugath")
-  expect game.ending() == :unmasked(:scribe)
+  expect game.outcome() == :unmasked(:scribe)
   expect not reply.contains("The Scribe leaves")
   expect reply.contains("In the stir, the Falconer forgets to do as you asked.")
 }

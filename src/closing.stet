@@ -8,7 +8,7 @@ import ./story
 import ./views { View }
 import ./words
 
-pub type Ending = unmasked(by: Person) | finished | sundown | quit
+pub type Outcome = unmasked(by: Person) | finished | sundown | quit
 
 table honor(slip_count: Int) -> Str {
   0     => "Not one slip! He makes you Royal Grammarian, and asks for lessons."
@@ -17,8 +17,8 @@ table honor(slip_count: Int) -> Str {
   else  => "He'll be sorting out who outranks whom until spring."
 }
 
-pub fn scene(dialect: Dialect, ending: Ending, court: Court, slip_count: Int) -> List<Text> {
-  match ending {
+pub fn scene(dialect: Dialect, outcome: Outcome, court: Court, slip_count: Int) -> List<Text> {
+  match outcome {
     :unmasked(accuser) => {
       request = Request { speaker: accuser, listener: :king, verb: :fetch, object: :baker }
       [
