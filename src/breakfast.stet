@@ -20,13 +20,13 @@ pub const standard_requests: List<Request> = [
 
 pub fn requests(seed: u32, dialect: Dialect) -> List<Request> {
   claim never panics
-  claim if dialect.number is not none { is_fair_breakfast(result) }
+  claim if dialect.kind is not :standard { is_fair_breakfast(result) }
 
   // The errands need these two pairs, and the later talk doesn't go out of its way to show them.
   claim any request in result { compares(request, :king, :queen) }
   claim any request in result { compares(request, :king, :dowager) }
 
-  if dialect.is_standard() { standard_requests } else { draw_breakfast(seed) }
+  if dialect.kind is :standard { standard_requests } else { draw_breakfast(seed) }
 }
 
 fn draw_breakfast(seed: u32) -> List<Request> {

@@ -91,7 +91,9 @@ proof fn menu_settles_the_dialect(menu: [Request], truth: View, spoken: Dialect,
   claim every sentence: Sentence { sound_alike(spoken, guess, sentence) }
 
   prove every at in 0..7 { sound_alike(spoken, guess, inflect(truth, menu[at])) } by { cases at }
-  prove spoken.irregular == guess.irregular
+  prove spoken.kind is :numbered(_, irregular)
+    and guess.kind is :numbered(_, guessed)
+    and irregular == guessed
   prove spoken.turns_verbs == guess.turns_verbs
   prove spoken.turns_me == guess.turns_me and spoken.turns_third_person == guess.turns_third_person
   prove spoken.marks == guess.marks

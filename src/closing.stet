@@ -90,7 +90,7 @@ pub fn solution(dialect: Dialect, court: Court) -> List<Text> {
     "  {ladder(court.truth)}",
     "  {friendships(court.truth)}",
   ]
-  if dialect.irregular is some(verb) { lines += table_of_endings(dialect, verb) }
+  if dialect.kind is :numbered(_, irregular) { lines += table_of_endings(dialect, irregular) }
   for order, believers in Person.all.group_by(person => ladder(court.mind(person).view)) {
     if order == ladder(court.truth) { continue }
     lines += ["{capitalize(mention_all(believers))} will go to bed believing:", "  {order}"]

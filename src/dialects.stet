@@ -19,20 +19,22 @@ pub type Marks =
   | vowel_for_rank(vowels: [Vowel; 3], pronoun_tails: [Tail; 2], verb_tails: [Tail; 2])
   | tail_for_rank(vowels: [Vowel; 2], pronoun_tails: [Tail; 3], verb_tails: [Tail; 3])
 
-// The standard tongue has no number and no irregular verb, and every other dialect has both.
+// Every dialect but the standard tongue has the number that drew it, and one irregular verb.
+pub type Kind = standard | numbered(number: u32, irregular: Verb)
+
 pub data Dialect {
-  number: u32? = none,
+  kind: Kind,
   marks: Marks,
   // In a word that's turned, above and below change places.
   turns_me: Bool = false,
   turns_third_person: Bool = false,
   turns_verbs: Bool = false,
-  irregular: Verb? = none,
 }
 
-pub const standard = Dialect { marks: :vowel_for_rank([:a, :e, :o], [:l, :sh], [:ri, :th]) }
-
-pub fn Dialect.is_standard(self) -> Bool { @number is none }
+pub const standard = Dialect {
+  kind: :standard,
+  marks: :vowel_for_rank([:a, :e, :o], [:l, :sh], [:ri, :th]),
+}
 
 spec fn are_distinct<T: Exact>(marks: [T]) -> Bool {
   every a in 0..marks.size {
@@ -42,8 +44,7 @@ spec fn are_distinct<T: Exact>(marks: [T]) -> Bool {
 
 // What a dialect can be: no vowel or tail has two uses, and one of five verbs is irregular.
 pub spec fn is_possible(dialect: Dialect) -> Bool {
-  dialect.number is not none
-    and dialect.irregular is some(:feed | :pay | :advise | :serenade | :praise)
+  dialect.kind is :numbered(_, :feed | :pay | :advise | :serenade | :praise)
     and match dialect.marks {
       :vowel_for_rank(vowels, [p, q], [x, y]) => are_distinct(vowels) and are_distinct([p, q, x, y])
       :tail_for_rank(vowels, [p, q, r], [x, y, z]) =>
@@ -53,9 +54,9 @@ pub spec fn is_possible(dialect: Dialect) -> Bool {
 
 const may_be_irregular: List<Verb> = [:feed, :pay, :advise, :serenade, :praise]
 
-// Players come back to a dialect by its number, so these draws have to stay as they are.
+// Players come back to a dialect by its number, so these draws have to stay as they are, in order.
 pub fn draw(number: u32) -> Dialect {
-  claim is_possible(result) and result.number == number
+  claim is_possible(result) and result.kind is :numbered(drawn_by, _) and drawn_by == number
 
   var rng = random.new(number)
   vowels = rng.sample(Vowel.all, 3)
@@ -71,12 +72,11 @@ pub fn draw(number: u32) -> Dialect {
   }
 
   Dialect {
-    number,
     marks,
     turns_me: rng.chance(0.5),
     turns_third_person: rng.chance(0.5),
     turns_verbs: rng.chance(0.5),
-    irregular: may_be_irregular[rng.below(may_be_irregular.size)],
+    kind: :numbered(number, may_be_irregular[rng.below(may_be_irregular.size)]),
   }
 }
 
@@ -84,7 +84,11 @@ pub fn draw(number: u32) -> Dialect {
 pub type Paradigm = you | me | third_person | regular_verb | irregular_verb
 
 pub fn Dialect.verb_paradigm(self, verb: Verb) -> Paradigm {
-  if @irregular == verb { :irregular_verb } else { :regular_verb }
+  if @kind is :numbered(_, irregular) and irregular == verb {
+    :irregular_verb
+  } else {
+    :regular_verb
+  }
 }
 
 fn Dialect.paradigm(self, request: Request, slot: Slot) -> Paradigm {

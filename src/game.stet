@@ -70,8 +70,8 @@ pub fn Game.outcome(self) -> Outcome? {
 pub fn Game.is_over(self) -> Bool { @outcome() is not none }
 
 pub fn Game.opening(self) -> List<Text> {
-  news: List<Text> = if @dialect.is_standard() { [] } else { ["", story.new_dialect] }
-  dialect_option = if @dialect.number is some(number) { " --dialect {number}" } else { "" }
+  news: List<Text> = if @dialect.kind is :standard { [] } else { ["", story.new_dialect] }
+  dialect_option = if @dialect.kind is :numbered(number, _) { " --dialect {number}" } else { "" }
   replay = "To play this day again, use --seed {@seed}{dialect_option}."
   [story.title, replay, ""]
     + lines_of(story.introduction)
@@ -192,7 +192,7 @@ pub fn Game.respond(edit self, line: Str) -> List<Text> {
 fn Game.epilogue(self, outcome: Outcome) -> List<Text> {
   slip_count = @faulty_sentences.sum(sentence => words_at_fault(@court.truth, sentence).size)
   done = @errands.count(errand => errand.is_done)
-  in_dialect = if @dialect.number is some(number) { " in dialect {number}" } else { "" }
+  in_dialect = if @dialect.kind is :numbered(number, _) { " in dialect {number}" } else { "" }
   score = "Day {@seed}{in_dialect}: {done} of {@errands.size} errands by {day.clock(@turn)}, "
     + "with {slip_count.with_noun("slip", "slips")} and {@hints_taken.with_noun("hint", "hints")}."
   closing.scene(@dialect, outcome, @court, slip_count)

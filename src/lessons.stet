@@ -106,7 +106,7 @@ fn verb_hint(dialect: Dialect) -> Text {
 }
 
 pub fn hints(dialect: Dialect) -> List<Text> {
-  irregular = dialect.irregular else return standard_hints
+  :numbered(_, irregular) = dialect.kind else return standard_hints
   irregular_hint = "The irregular verb is {irregular.name}. It takes the pronouns' tails, and is "
     + "otherwise like any verb, so {verb_example(dialect, irregular)}."
   ["{halves_hint}"]

@@ -105,7 +105,8 @@ test "six hints give the whole dialect, and only the last says which verb is irr
     expect told[3].contains("'Me' is turned") == told[3].contains("me, whom you outrank")
     expect told[3].contains("'Him or her' is turned") == told[3].contains("one whom I outrank")
     expect told[4].contains("The verb is turned") == told[4].contains("one whom you outrank")
-    expect hints(dialect)[..5] == hints(Dialect { ..dialect, irregular: :feed })[..5]
+    expect hints(dialect)[..5]
+      == hints(Dialect { ..dialect, kind: :numbered(u32(number), :feed) })[..5]
   }
 }
 

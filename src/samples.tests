@@ -42,10 +42,9 @@ pub fn feed(speaker: Person, listener: Person, object: Person) -> Request {
 // The vowel is i for close and u for distant. Only "me" is turned round, and pay is irregular.
 // Its number is made up.
 pub const sample_dialect = Dialect {
-  number: 0,
+  kind: :numbered(0, :pay),
   marks: :tail_for_rank([:i, :u], [:nd, :l, :st], [:mo, :ri, :ya]),
   turns_me: true,
-  irregular: :pay,
 }
 
 pub fn sentence_of(line: Str, dialect: Dialect = standard) -> Sentence {

@@ -63,7 +63,7 @@ pub fn explain(dialect: Dialect, misreading: Misreading) -> Text {
     :no_ending(word) => "'{word}' needs an ending."
     :unknown_ending(word, ending, paradigm) => {
       kind = match paradigm {
-        _ if not dialect.is_standard() => "That word"
+        _ if dialect.kind is not :standard => "That word"
         :you | :me | :third_person => "A pronoun"
         :regular_verb | :irregular_verb => "A verb"
       }

@@ -24,7 +24,7 @@ fn Game.review_slips(self) -> List<Text> {
   if @faulty_sentences.is_empty() { return ["\"Not a slip so far,\" says the tutor."] }
 
   // A player who could copy the king's sentences would have no need to work out the dialect.
-  tells_all = @dialect.is_standard() or @hints_taken == lessons.hints(@dialect).size
+  tells_all = @dialect.kind is :standard or @hints_taken == lessons.hints(@dialect).size
   var lines = List<Text>()
   for sentence in @faulty_sentences {
     lines += tutor.review(@dialect, @court.truth, sentence)
