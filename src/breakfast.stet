@@ -2,11 +2,11 @@
 part breakfast_rules
 
 import random { Rng }
-import ./dialects { Dialect, is_possible }
+import ./dialects { Dialect, Paradigm, is_possible }
 import ./dice
 import ./grammar { Request, Sentence, Slot, Verb, inflect, small_talk }
 import ./people { Person }
-import ./views { View }
+import ./views { Closeness, Standing, Tie, View }
 
 // In the standard tongue, the day opens with these, among people whose ranks the player has been
 // told.

@@ -84,6 +84,21 @@ spec fn is_full_menu(menu: [Request]) -> Bool {
     and menu[5].verb != menu[6].verb
 }
 
+spec fn agree_on(
+  a: Dialect,
+  b: Dialect,
+  paradigm: Paradigm,
+  standing: Standing,
+  closeness: Closeness,
+) -> Bool {
+  a.suffix(paradigm, Tie { standing, closeness }) == b.suffix(paradigm, Tie { standing, closeness })
+}
+
+spec fn agree_on_verb(a: Dialect, b: Dialect, verb: Verb, standing: Standing) -> Bool {
+  tie = Tie { standing, closeness: :distant }
+  a.suffix(a.verb_paradigm(verb), tie) == b.suffix(b.verb_paradigm(verb), tie)
+}
+
 proof fn menu_settles_the_dialect(menu: [Request], truth: View, spoken: Dialect, guess: Dialect) {
   require is_full_menu(menu) and is_as_told(truth) and is_possible(spoken) and is_possible(guess)
   require every request in menu { sound_alike(spoken, guess, inflect(truth, request)) }
@@ -91,6 +106,19 @@ proof fn menu_settles_the_dialect(menu: [Request], truth: View, spoken: Dialect,
   claim every sentence: Sentence { sound_alike(spoken, guess, sentence) }
 
   prove every at in 0..7 { sound_alike(spoken, guess, inflect(truth, menu[at])) } by { cases at }
+
+  // "You" comes at all three ranks, and each of the five verbs looks up or down.
+  prove agree_on(spoken, guess, :pronoun(:you), :above, :distant)
+  prove agree_on(spoken, guess, :pronoun(:you), :level, :close)
+  prove agree_on(spoken, guess, :pronoun(:you), :below, :distant)
+  prove agree_on_verb(spoken, guess, menu[0].verb, :above)
+  prove agree_on_verb(spoken, guess, menu[1].verb, :above)
+  prove agree_on_verb(spoken, guess, menu[2].verb, :below)
+  prove agree_on_verb(spoken, guess, menu[3].verb, :below)
+  prove agree_on_verb(spoken, guess, menu[4].verb, :above)
+    or agree_on_verb(spoken, guess, menu[4].verb, :below)
+
+  // Those show which verb has the pronouns' tails, and the rest follows.
   prove spoken.kind is :numbered(_, irregular)
     and guess.kind is :numbered(_, guessed)
     and irregular == guessed

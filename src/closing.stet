@@ -63,9 +63,9 @@ fn table_row(label: Str, cells: [Text]) -> Text {
 
 fn table_of_endings(dialect: Dialect, irregular: Verb) -> List<Text> {
   rows: List<(Text, Paradigm)> = [
-    ("you", :you),
-    ("me", :me),
-    ("him or her", :third_person),
+    ("you", :pronoun(:you)),
+    ("me", :pronoun(:me)),
+    ("him or her", :pronoun(:third_person)),
     ("regular verbs", :regular_verb),
     ("{irregular.name} (irregular)", :irregular_verb),
   ]

@@ -3,7 +3,7 @@
 // The rest of the game works with ties, which are always measured as in the standard tongue. A
 // dialect comes in only where a word is spelled or read.
 import random
-import ./grammar { Request, Sentence, Slot, Verb }
+import ./grammar { Pronoun, Request, Sentence, Slot, Verb }
 import ./views { Tie, opposite }
 
 pub type Vowel = a | e | i | o | u
@@ -81,7 +81,7 @@ pub fn draw(number: u32) -> Dialect {
 }
 
 // The kinds of word that can have different endings.
-pub type Paradigm = you | me | third_person | regular_verb | irregular_verb
+pub type Paradigm = pronoun(Pronoun) | regular_verb | irregular_verb
 
 pub fn Dialect.verb_paradigm(self, verb: Verb) -> Paradigm {
   if @kind is :numbered(_, irregular) and irregular == verb {
@@ -93,17 +93,17 @@ pub fn Dialect.verb_paradigm(self, verb: Verb) -> Paradigm {
 
 fn Dialect.paradigm(self, request: Request, slot: Slot) -> Paradigm {
   match slot {
-    :you => :you
-    :object => if request.object == request.speaker { :me } else { :third_person }
+    :you => :pronoun(:you)
+    :object => :pronoun(request.object_pronoun())
     :verb => @verb_paradigm(request.verb)
   }
 }
 
 pub fn Dialect.is_turned(self, paradigm: Paradigm) -> Bool {
   match paradigm {
-    :you => false
-    :me => @turns_me
-    :third_person => @turns_third_person
+    :pronoun(:you) => false
+    :pronoun(:me) => @turns_me
+    :pronoun(:third_person) => @turns_third_person
     :regular_verb | :irregular_verb => @turns_verbs
   }
 }

@@ -5,6 +5,12 @@
 import ./people { Person }
 import ./views { Tie, View }
 
+pub table Pronoun | stem: Str {
+  you             | "v"
+  me              | "n"
+  third_person    | "k"
+}
+
 pub table Verb | stem: Str {
   feed         | "pan"
   pay          | "dul"
@@ -21,6 +27,11 @@ pub const small_talk: List<Verb> = [:feed, :pay, :advise, :serenade, :praise]
 // What a sentence asks for. Its object may be the speaker, as in "Jester, serenade me".
 pub data Request { speaker: Person, listener: Person, verb: Verb, object: Person }
   where speaker != listener and object != listener
+
+// The object is "me" if it's the speaker, and otherwise "him or her".
+pub fn Request.object_pronoun(self) -> Pronoun {
+  if @object == @speaker { :me } else { :third_person }
+}
 
 // The three words that take an ending, in the order that they're spoken.
 pub type Slot = you | object | verb
@@ -42,7 +53,7 @@ pub fn Request.pair(self, slot: Slot) -> (Person, Person) {
 
   match slot {
     :you => (@listener, @speaker)
-    :object => if @object == @speaker { (@speaker, @listener) } else { (@object, @speaker) }
+    :object => if @object_pronoun() == :me { (@speaker, @listener) } else { (@object, @speaker) }
     :verb => (@object, @listener)
   }
 }

@@ -1,18 +1,18 @@
 // What the tutor will teach. The stems are free, but each hint gives away some of the puzzle.
 import ./dialects { Dialect, Marks, Paradigm, Tail, Vowel }
-import ./grammar { Verb }
+import ./grammar { Pronoun, Verb }
 import ./views { Closeness, Standing, Tie }
-import ./words { me_stem, third_person_stem, you_stem }
 
 pub fn vocabulary() -> List<Text> {
+  (you, me, them) = (Pronoun.you.stem, Pronoun.me.stem, Pronoun.third_person.stem)
   verbs = Verb.all.map(verb => "{verb.stem}- {verb.name}")
   [
-    "Pronouns: {you_stem}- you, {me_stem}- me, {third_person_stem}- him or her",
+    "Pronouns: {you}- you, {me}- me, {them}- him or her",
     "Verbs:    {verbs[..4].join(", ")},",
     "          {verbs[4..].join(", ")}",
     "A request names the listener, and each row of dots is an ending:",
-    "  Abbot, {you_stem}... Jester {third_person_stem}... pan...    (Abbot, feed the Jester)",
-    "  Abbot, {you_stem}... {me_stem}... pan...           (Abbot, feed me)",
+    "  Abbot, {you}... Jester {them}... pan...    (Abbot, feed the Jester)",
+    "  Abbot, {you}... {me}... pan...           (Abbot, feed me)",
     "Fetch and dismiss change who is listening. Praise ends a sulk, if it's heard.",
   ]
 }
@@ -66,10 +66,14 @@ fn forms_marked_above(dialect: Dialect, stem: Str, paradigm: Paradigm) -> Text {
     .join(" and ")
 }
 
+fn pronoun_forms(dialect: Dialect, pronoun: Pronoun) -> Text {
+  forms_marked_above(dialect, pronoun.stem, :pronoun(pronoun))
+}
+
 fn pronoun_hint(dialect: Dialect) -> Text {
-  you = forms_marked_above(dialect, you_stem, :you)
-  them = forms_marked_above(dialect, third_person_stem, :third_person)
-  me = forms_marked_above(dialect, me_stem, :me)
+  you = pronoun_forms(dialect, :you)
+  them = pronoun_forms(dialect, :third_person)
+  me = pronoun_forms(dialect, :me)
   of_them = if dialect.turns_third_person {
     "is turned round, and measures the speaker from that person, so {them} mean "
       + "'one whom I outrank'"

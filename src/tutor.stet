@@ -64,7 +64,7 @@ pub fn explain(dialect: Dialect, misreading: Misreading) -> Text {
     :unknown_ending(word, ending, paradigm) => {
       kind = match paradigm {
         _ if dialect.kind is not :standard => "That word"
-        :you | :me | :third_person => "A pronoun"
+        :pronoun(_) => "A pronoun"
         :regular_verb | :irregular_verb => "A verb"
       }
 

@@ -4,13 +4,9 @@
 // panath" if its object is the speaker. A dialect has the same stems, with other endings.
 import unicode
 import ./dialects { Dialect, Paradigm }
-import ./grammar { Request, Sentence, Slot, Verb }
+import ./grammar { Pronoun, Request, Sentence, Slot, Verb }
 import ./people { Person }
 import ./views { Tie }
-
-pub const you_stem = "v"
-pub const me_stem = "n"
-pub const third_person_stem = "k"
 
 pub fn spell_ending(dialect: Dialect, sentence: Sentence, slot: Slot) -> Text {
   dialect.suffix_in(sentence, slot).spelling()
@@ -18,8 +14,8 @@ pub fn spell_ending(dialect: Dialect, sentence: Sentence, slot: Slot) -> Text {
 
 pub fn stem(request: Request, slot: Slot) -> Str {
   match slot {
-    :you => you_stem
-    :object => if request.object == request.speaker { me_stem } else { third_person_stem }
+    :you => Pronoun.you.stem
+    :object => request.object_pronoun().stem
     :verb => request.verb.stem
   }
 }
@@ -30,7 +26,7 @@ pub fn spell_word(dialect: Dialect, sentence: Sentence, slot: Slot) -> Text {
 
 pub fn spell(dialect: Dialect, sentence: Sentence) -> Text {
   request = sentence.request
-  name = if request.object == request.speaker { "" } else { "{request.object.title} " }
+  name = if request.object_pronoun() == :me { "" } else { "{request.object.title} " }
   you = spell_word(dialect, sentence, :you)
   object = spell_word(dialect, sentence, :object)
   "{request.listener.title}, {you} {name}{object} {spell_word(dialect, sentence, :verb)}."
@@ -38,7 +34,7 @@ pub fn spell(dialect: Dialect, sentence: Sentence) -> Text {
 
 // The request in English, which has no way to show the endings.
 pub fn translate(request: Request) -> Text {
-  object = if request.object == request.speaker { "me" } else { "the {request.object.title}" }
+  object = if request.object_pronoun() == :me { "me" } else { "the {request.object.title}" }
   "{request.verb.name} {object}"
 }
 
@@ -77,6 +73,10 @@ fn read_ending(dialect: Dialect, word: Str, word_stem: Str, paradigm: Paradigm) 
     else fail Misreading.unknown_ending(word, ending, paradigm)
 }
 
+fn read_pronoun(dialect: Dialect, word: Str, pronoun: Pronoun) -> Tie {
+  read_ending(dialect, word, pronoun.stem, :pronoun(pronoun))
+}
+
 // Reads the words of a sentence that the player typed.
 pub fn read_sentence(dialect: Dialect, words: [Text]) -> Sentence {
   claim if succeeds { result.request.speaker == :king }
@@ -84,19 +84,19 @@ pub fn read_sentence(dialect: Dialect, words: [Text]) -> Sentence {
   has_name = words.size == 5
   if not has_name and words.size != 4 { fail Misreading.wrong_shape }
   listener = read_name(words[0])
-  you = read_ending(dialect, words[1], you_stem, :you)
+  you = read_pronoun(dialect, words[1], :you)
 
   // Someone who leaves out a name or its pronoun needs to see the shape, and not the stem for "me".
   if not has_name
-      and (Person.from_name(words[2]) is not none or words[2].starts_with(third_person_stem)) {
+      and (Person.from_name(words[2]) is not none
+        or words[2].starts_with(Pronoun.third_person.stem)) {
     fail Misreading.wrong_shape
   }
 
   object = if has_name { read_name(words[2]) } else { Person.king }
   if object == listener { fail Misreading.names_the_listener_twice }
-  object_stem = if has_name { third_person_stem } else { me_stem }
-  object_paradigm: Paradigm = if has_name { :third_person } else { :me }
-  object_ending = read_ending(dialect, words[words.size - 2], object_stem, object_paradigm)
+  object_ending =
+    read_pronoun(dialect, words[words.size - 2], if has_name { :third_person } else { :me })
 
   verb_word = words[words.size - 1]
   verb = Verb.all.first_where(known => verb_word.starts_with(known.stem))

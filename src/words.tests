@@ -49,7 +49,7 @@ test "a line that isn't a sentence says what's wrong with it" {
   expect sentence_of("Queen, vel Abbot nosh panoth") fails :wrong_pronoun("nosh", "k")
   expect sentence_of("Queen, vel nel bakeri") fails :unknown_verb("bakeri")
   expect sentence_of("Queen, vel nel pan") fails :no_ending("pan")
-  expect sentence_of("Queen, veri nel paneri") fails :unknown_ending("veri", "eri", :you)
+  expect sentence_of("Queen, veri nel paneri") fails :unknown_ending("veri", "eri", :pronoun(:you))
   expect sentence_of("Queen, vel nel panel") fails :unknown_ending("panel", "el", :regular_verb)
 }
 
@@ -62,5 +62,5 @@ test in_sample_dialect {
   "Dowager, vash Baker kosh duloth" => "Dowager, vund Baker kust dulust."
 }
 
-expect sample_dialect.endings(:me) == ["-ist", "-ust", "-il", "-ul", "-ind", "-und"]
-expect standard.endings(:you) == ["-al", "-ash", "-el", "-esh", "-ol", "-osh"]
+expect sample_dialect.endings(:pronoun(:me)) == ["-ist", "-ust", "-il", "-ul", "-ind", "-und"]
+expect standard.endings(:pronoun(:you)) == ["-al", "-ash", "-el", "-esh", "-ol", "-osh"]
