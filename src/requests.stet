@@ -60,13 +60,12 @@ fn Game.say(edit self, sentence: Sentence) -> List<Text> {
     lines += @overhear_changes(before)
   }
 
-  refusal = @refusal(listener, hearings)
+  spec heard = @court
   spec is_unmasked = any person: Person {
     before.mind(person).doubts < certainty <= @court.mind(person).doubts
   }
 
-  prove if is_unmasked { refusal is not none and @is_over() }
-  spec heard = @court
+  refusal = @refusal(listener, hearings)
   lines += if refusal is some(reason) { [reason.describe(listener)] } else { @obey(request) }
 
   prove if is_unmasked { @is_over() and @court == heard and @errands == old @errands }
