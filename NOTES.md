@@ -3,7 +3,8 @@
 ## Rules that must always hold
 
 ### Speaking
-1. Every courtier speaks the same grammar, applied to the ranks and friendships that they believe in.
+1. Every courtier speaks the same grammar, applied to the ranks and friendships that they believe
+   in.
 2. The tutor names every ending that I got wrong, and no other, and says what it implied.
 3. I'm never punished for speaking correctly.
 
@@ -18,7 +19,8 @@
 6. A courtier whose rank I only insult doesn't rise for it, and one whose rank I only promote
    doesn't fall. Being made my friend says nothing about rank, and excuses nobody from making room.
 7. Everyone who hears a correct request that names the Baker puts him back in his true place, and
-   then believes that he ranks below everyone else. If it doesn't contradict them, nobody else moves.
+   then believes that he ranks below everyone else. If it doesn't contradict them, nobody else
+   moves.
 8. Until a courtier unmasks me, they never believe that anyone outranks the King but the Dowager or
    the Baker, whatever I say.
 9. Whoever unmasks me is in the room.
@@ -94,7 +96,7 @@
 
 ### Dialects
 - The standard tongue is the same every day, and its five hints in src/lessons.stet give all of it.
-- In a dialect, an ending is also a vowel and then a tail. The dialect's number draws these:
+- A dialect's number draws its endings like this:
   - Either the vowel shows rank and the tail closeness, or the other way about, in every word.
   - All words share the vowels, which come from a, e, i, o and u.
   - The tails come from -l, -sh, -th, -nd, -st, -ri, -mo and -ya. The pronouns share one set and the

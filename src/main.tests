@@ -1,6 +1,8 @@
 // These tests run the real main on a simulated machine.
 import server/scenarios { run_command }
 
+const readme: [u8] = embed "../README.md"
+
 fn with_program(scene: fn()) { scenarios.run(main, autostart: false, scene) }
 
 test "the game stops at quit, or when the input ends" with scenarios {
@@ -72,5 +74,25 @@ test "the options in any opening play that day again, word for word" (seed: u32,
       first.stdout.lines().filter_map(row => row.strip_prefix("To play this day again, use "))
     expect offers.size == 1
     expect run_command(offers[0].trim_suffix("."), input: input) == first
+  })
+}
+
+test "the README's first day runs as shown" with scenarios {
+  (_, some(rest)) = readme.utf8_lossy().cut_text("## A first day") else panic("no such section")
+  paragraphs = rest.cut_text("\n\n## ").0.split_text("\n\n").list()
+  blocks = paragraphs
+    .filter(each => each.starts_with("    "))
+    .map(block => block.lines().map(row => row[4..]).join("\n"))
+  typed = paragraphs.filter_map(each => each.cut_text("Type `").1).map(each => each.cut('`').0)
+  expect blocks[0] == "stet build\ntmp/main --seed 1" and typed.size == 2
+
+  with_program(() => {
+    var screen = run_command("--seed 1", input: typed.join("\n")).stdout
+    for block in blocks[1..] {
+      expect screen.contains("\n\n{block}\n\n")
+      screen = screen.cut_text(block).1 else panic("it was just found")
+    }
+
+    expect screen == "\n\n"
   })
 }
