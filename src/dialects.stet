@@ -14,6 +14,8 @@ pub data Suffix { vowel: Vowel, tail: Tail }
 
 pub fn Suffix.spelling(self) -> Text { "{@vowel.name}{@tail.name}" }
 
+pub fn Suffix.is_spelled(self, text: Str) -> Bool { text.strip_prefix(@vowel.name) == @tail.name }
+
 // The marks for rank go above, level, below. Those for closeness go close, distant.
 pub type Marks =
   | vowel_for_rank(vowels: [Vowel; 3], pronoun_tails: [Tail; 2], verb_tails: [Tail; 2])
@@ -111,7 +113,7 @@ pub fn Dialect.is_turned(self, paradigm: Paradigm) -> Bool {
 pub fn Dialect.suffix(self, paradigm: Paradigm, tie: Tie) -> Suffix {
   rank = Int(if @is_turned(paradigm) { opposite(tie.standing) } else { tie.standing })
   closeness = Int(tie.closeness)
-  has_verb_tail = paradigm == :regular_verb
+  has_verb_tail = paradigm is :regular_verb
   match @marks {
     :vowel_for_rank(vowels, pronoun_tails, verb_tails) => Suffix {
       vowel: vowels[rank],

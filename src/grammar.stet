@@ -5,10 +5,12 @@
 import ./people { Person }
 import ./views { Tie, View }
 
-pub table Pronoun | stem: Str {
-  you             | "v"
-  me              | "n"
-  third_person    | "k"
+pub type Pronoun = you | me | third_person
+
+pub table Pronoun.stem(self) -> Str {
+  :you          => "v"
+  :me           => "n"
+  :third_person => "k"
 }
 
 pub table Verb | stem: Str {

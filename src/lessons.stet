@@ -4,7 +4,7 @@ import ./grammar { Pronoun, Verb }
 import ./views { Closeness, Standing, Tie }
 
 pub fn vocabulary() -> List<Text> {
-  (you, me, them) = (Pronoun.you.stem, Pronoun.me.stem, Pronoun.third_person.stem)
+  (you, me, them) = (Pronoun.you.stem(), Pronoun.me.stem(), Pronoun.third_person.stem())
   verbs = Verb.all.map(verb => "{verb.stem}- {verb.name}")
   [
     "Pronouns: {you}- you, {me}- me, {them}- him or her",
@@ -67,7 +67,7 @@ fn forms_marked_above(dialect: Dialect, stem: Str, paradigm: Paradigm) -> Text {
 }
 
 fn pronoun_forms(dialect: Dialect, pronoun: Pronoun) -> Text {
-  forms_marked_above(dialect, pronoun.stem, :pronoun(pronoun))
+  forms_marked_above(dialect, pronoun.stem(), :pronoun(pronoun))
 }
 
 fn pronoun_hint(dialect: Dialect) -> Text {

@@ -14,8 +14,8 @@ pub fn spell_ending(dialect: Dialect, sentence: Sentence, slot: Slot) -> Text {
 
 pub fn stem(request: Request, slot: Slot) -> Str {
   match slot {
-    :you => Pronoun.you.stem
-    :object => request.object_pronoun().stem
+    :you => Pronoun.you.stem()
+    :object => request.object_pronoun().stem()
     :verb => request.verb.stem
   }
 }
@@ -69,12 +69,12 @@ fn read_name(word: Str) -> Person {
 fn read_ending(dialect: Dialect, word: Str, word_stem: Str, paradigm: Paradigm) -> Tie {
   ending = word.strip_prefix(word_stem) else fail Misreading.wrong_pronoun(word, word_stem)
   if ending.is_empty() { fail Misreading.no_ending(word) }
-  Tie.all().first_where(tie => dialect.suffix(paradigm, tie).spelling() == ending)
+  Tie.all().first_where(tie => dialect.suffix(paradigm, tie).is_spelled(ending))
     else fail Misreading.unknown_ending(word, ending, paradigm)
 }
 
 fn read_pronoun(dialect: Dialect, word: Str, pronoun: Pronoun) -> Tie {
-  read_ending(dialect, word, pronoun.stem, :pronoun(pronoun))
+  read_ending(dialect, word, pronoun.stem(), :pronoun(pronoun))
 }
 
 // Reads the words of a sentence that the player typed.
@@ -89,7 +89,7 @@ pub fn read_sentence(dialect: Dialect, words: [Text]) -> Sentence {
   // Someone who leaves out a name or its pronoun needs to see the shape, and not the stem for "me".
   if not has_name
       and (Person.from_name(words[2]) is not none
-        or words[2].starts_with(Pronoun.third_person.stem)) {
+        or words[2].starts_with(Pronoun.third_person.stem())) {
     fail Misreading.wrong_shape
   }
 
